@@ -1,0 +1,180 @@
+// A rig is the player's plan: which ropes have been cut from the supply, and what they're tied to.
+// It knows nothing of where things hang.
+
+// The time that a web takes to settle grows with the cube of its knots.
+pub const max_knots = 12
+
+pub type Feet = Int where it >= 1
+
+// An anchor is known by its place in the level's list, and a knot by a number from 1.
+pub type Point = anchor(u8) | knot(Int)
+
+pub const start = Point.anchor(0)
+pub const finish = Point.anchor(1)
+
+pub fn Point.label(self) -> Text {
+  match self {
+    :anchor(index) => "{Char(u8('A') + index)}"
+    :knot(number) => "{number}"
+  }
+}
+
+pub data Rope { from: Point, to: Point, feet: Feet }
+
+pub fn Rope.label(self) -> Text { "{@from.label()}–{@to.label()}" }
+pub fn Rope.touches(self, point: Point) -> Bool { @from == point or @to == point }
+
+pub fn Rope.other_end(self, point: Point) -> Point {
+  if @from == point { @to } else { @from }
+}
+
+// A new rope's end can be tied to a point, or so many feet along a rope that's already there.
+pub type Hold = at(Point) | along(rope: Size, feet: Int)
+
+pub type Refusal = short_of_rope(by: Int) | too_short | already_joined | too_many_knots
+
+pub type Rig { pub readonly supply: Size, pub readonly ropes: List<Rope>, pub readonly left: Size }
+  // The cut lengths and the rope that's left always total the supply.
+  claim @ropes.sum(rope => rope.feet) + @left == @supply
+
+pub fn Rig.new(supply: Size) -> Rig {
+  claim result.supply == supply and result.ropes.is_empty()
+
+  Rig { supply, ropes: [], left: supply }
+}
+
+pub fn Rig.used(self) -> Int {
+  claim result == @ropes.sum(rope => rope.feet)
+
+  @supply - @left
+}
+
+pub fn Rig.knots(self) -> List<Point> {
+  var knots = List<Point>()
+  for rope in @ropes {
+    for end in [rope.from, rope.to] {
+      if end is :knot(_) and not knots.has(end) { knots.push(end) }
+    }
+  }
+
+  knots
+}
+
+// Only one rope may run between two points, so its ends are enough to name it.
+fn Rig.can_join(self, from: Point, to: Point) -> Bool {
+  from != to and not @ropes.any(rope => rope.touches(from) and rope.touches(to))
+}
+
+// Cuts a rope from the supply.
+pub fn Rig.add(edit self, rope: Rope) {
+  claim @supply == old @supply
+  claim succeeds == (old @can_join(rope.from, rope.to) and rope.feet <= old @left)
+  claim if fails { identical(self, old self) } else { @ropes == old @ropes + [rope] }
+
+  if not @can_join(rope.from, rope.to) { fail Refusal.already_joined }
+  if rope.feet > @left { fail Refusal.short_of_rope(rope.feet - @left) }
+  @ropes.push(rope)
+  @left -= rope.feet
+}
+
+// Cuts a rope and ties it between two holds. It becomes the last of the ropes.
+pub fn Rig.tie(edit self, from: Hold, to: Hold, feet: Feet) {
+  claim @supply == old @supply
+  claim if fails { identical(self, old self) } else { @left == old @left - feet }
+
+  // A knot in one rope moves each later rope down the list.
+  far_hold: Hold = match (from, to) {
+    (:along(first, _), :along(second, _)) if first == second => fail Refusal.already_joined
+    (:along(first, _), :along(second, along)) if first < second => :along(second + 1, along)
+    else => to
+  }
+
+  var draft = copy self
+  near_end = draft.point_for(from)
+  far_end = draft.point_for(far_hold)
+  draft.add(Rope { from: near_end, to: far_end, feet })
+  self = draft
+}
+
+// A knot divides its rope in two, so that the length on each side of it can be adjusted.
+fn Rig.point_for(edit self, hold: Hold) -> Point {
+  claim @supply == old @supply and @left == old @left
+
+  match hold {
+    :at(point) => point
+    :along(index, feet) => {
+      rope = copy @ropes[index]
+      if not (0 < feet < rope.feet) { fail Refusal.too_short }
+      knot = @unused_knot() else fail Refusal.too_many_knots
+      @ropes[index] = Rope { from: rope.from, to: knot, feet }
+      @ropes.insert(index + 1, Rope { from: knot, to: rope.to, feet: rope.feet - feet })
+      knot
+    }
+  }
+}
+
+fn Rig.unused_knot(self) -> Point? {
+  for number in 1..=max_knots {
+    if not @ropes.any(rope => rope.touches(:knot(number))) { return Point.knot(number) }
+  }
+
+  none
+}
+
+pub fn Rig.resize(edit self, index: Size, feet: Int) {
+  require index < @ropes.size
+  claim @supply == old @supply
+  claim succeeds == (1 <= feet <= old @ropes[index].feet + old @left)
+  claim if fails { identical(self, old self) } else { @ropes[index].feet == feet }
+
+  if feet < 1 { fail Refusal.too_short }
+  extra = feet - @ropes[index].feet
+  if extra > @left { fail Refusal.short_of_rope(extra - @left) }
+  @ropes[index].feet = feet
+  @left -= extra
+}
+
+// The two sides of a knotted rope are neighbors in the list. This finds the first of them.
+pub fn Rig.rope_through(self, knot: Point) -> Size? {
+  claim if result is some(index) { index + 1 < @ropes.size }
+
+  for index in 1..@ropes.size {
+    if @ropes[index - 1].to == knot and @ropes[index].from == knot { return index - 1 }
+  }
+
+  none
+}
+
+// Moves a knot along its rope, by passing feet from one side of it to the other.
+pub fn Rig.slide(edit self, knot: Point, feet: Int) {
+  claim @supply == old @supply and @left == old @left
+  claim if fails { identical(self, old self) }
+
+  index = @rope_through(knot) else return
+  (before, after) = (@ropes[index].feet + feet, @ropes[index + 1].feet - feet)
+  if before < 1 or after < 1 { fail Refusal.too_short }
+  @ropes[index].feet = before
+  @ropes[index + 1].feet = after
+}
+
+// Puts a rope back in the supply.
+pub fn Rig.remove(edit self, index: Size) {
+  require index < @ropes.size
+  claim @supply == old @supply and @left == old @left + old @ropes[index].feet
+
+  rope = @ropes.remove(index)
+  @left += rope.feet
+  @untie_if_idle(rope.from)
+  @untie_if_idle(rope.to)
+}
+
+// A knot that no longer ties anything to its rope comes out, and the two sides are one again.
+fn Rig.untie_if_idle(edit self, point: Point) {
+  claim @supply == old @supply and @left == old @left
+
+  if point is :anchor(_) or @ropes.count(rope => rope.touches(point)) != 2 { return }
+  index = @rope_through(point) else return
+  if not @can_join(@ropes[index].from, @ropes[index + 1].to) { return }
+  second = @ropes.remove(index + 1)
+  @ropes[index] = Rope { ..@ropes[index], to: second.to, feet: @ropes[index].feet + second.feet }
+}

@@ -1,0 +1,63 @@
+const high = Point.anchor(2)
+
+fn cut_list(rig: Rig) -> List<Text> { rig.ropes.map(rope => "{rope.label()} {rope.feet}") }
+
+// A line of 80 ft, with a rope of 25 ft tied 30 ft along it.
+fn lifted_line(supply: Size = 120) -> Rig {
+  var rig = Rig(supply)
+  rig.tie(:at(start), :at(finish), 80)
+  rig.tie(:at(high), :along(0, 30), 25)
+  rig
+}
+
+test "a knot divides a rope without using any" {
+  rig = lifted_line()
+  expect cut_list(rig) == ["A–1 30", "1–B 50", "C–1 25"]
+  expect rig.left == 15 and rig.used() == 105
+}
+
+test "a rope can join two others, whichever it starts from" {
+  var forward = lifted_line(), backward = lifted_line()
+  forward.tie(:along(0, 10), :along(2, 5), 9)
+  backward.tie(:along(2, 5), :along(0, 10), 9)
+  expect cut_list(forward) == ["A–2 10", "2–1 20", "1–B 50", "C–3 5", "3–1 20", "2–3 9"]
+  expect cut_list(backward) == ["A–3 10", "3–1 20", "1–B 50", "C–2 5", "2–1 20", "2–3 9"]
+}
+
+test "a refused rope leaves no knot behind" {
+  var rig = lifted_line()
+  expect rig.tie(:at(high), :along(1, 9), 16) fails Refusal.short_of_rope(1)
+  expect rig.tie(:at(start), :along(0, 9), 5) fails Refusal.already_joined
+  expect rig.tie(:along(1, 3), :along(1, 9), 5) fails Refusal.already_joined
+  expect rig.tie(:at(high), :at(high), 5) fails Refusal.already_joined
+  expect rig.tie(:at(high), :along(0, 30), 5) fails Refusal.too_short
+  expect rig == lifted_line()
+}
+
+test "a rope can take the last foot of the supply, and no more" {
+  var rig = lifted_line()
+  rig.resize(2, 40)
+  expect rig.left == 0
+  expect rig.resize(2, 41) fails Refusal.short_of_rope(1)
+  expect rig.resize(2, 0) fails Refusal.too_short
+}
+
+test "a knot slides until one side is a foot long" {
+  var rig = lifted_line()
+  rig.slide(:knot(1), -29)
+  expect cut_list(rig) == ["A–1 1", "1–B 79", "C–1 25"]
+  expect rig.slide(:knot(1), -1) fails Refusal.too_short
+}
+
+test "removing a rope unties the knot that it made" {
+  var rig = lifted_line()
+  rig.remove(2)
+  expect cut_list(rig) == ["A–B 80"] and rig.left == 40
+}
+
+test "a thirteenth knot is refused" {
+  var rig = lifted_line(supply: 500)
+  for index in 1..12 { rig.tie(:at(high), :along(index, 2), 5) }
+  expect rig.knots().size == 12
+  expect rig.tie(:at(high), :along(0, 2), 5) fails Refusal.too_many_knots
+}
