@@ -157,15 +157,45 @@ pub fn Rig.slide(edit self, knot: Point, feet: Int) {
   @ropes[index + 1].feet = after
 }
 
-// Puts a rope back in the supply.
+// Puts a rope back in the supply, along with any that it leaves with no anchor to hang from.
 pub fn Rig.remove(edit self, index: Size) {
   require index < @ropes.size
-  claim @supply == old @supply and @left == old @left + old @ropes[index].feet
+  claim @supply == old @supply and @left >= old @left + old @ropes[index].feet
 
   rope = @ropes.remove(index)
   @left += rope.feet
+  @gather_fallen()
   @untie_if_idle(rope.from)
   @untie_if_idle(rope.to)
+}
+
+fn Rig.gather_fallen(edit self) {
+  claim @supply == old @supply and @left >= old @left
+
+  var kept = List<Rope>(), fallen = 0
+  for at, rope in @ropes {
+    invariant kept.sum(it => it.feet) + fallen == @ropes[..at].sum(it => it.feet)
+
+    if is_anchored(@ropes, rope.from) { kept.push(rope) } else { fallen += rope.feet }
+  }
+
+  @ropes = kept
+  @left += fallen
+}
+
+// Whether some chain of ropes leads from this point to an anchor.
+fn is_anchored(ropes: [Rope], point: Point) -> Bool {
+  var seen = Set.of([point]), waiting: List<Point> = [point]
+  while waiting.pop() is some(next) {
+    if next is :anchor(_) { return true }
+    for rope in ropes.filter(rope => rope.touches(next)) {
+      end = rope.other_end(next)
+      if not seen.has(end) { waiting.push(end) }
+      seen.add(end)
+    }
+  }
+
+  false
 }
 
 // A knot that no longer ties anything to its rope comes out, and the two sides are one again.

@@ -61,3 +61,18 @@ test "a thirteenth knot is refused" {
   expect rig.knots().size == 12
   expect rig.tie(:at(high), :along(0, 2), 5) fails Refusal.too_many_knots
 }
+
+test "a rope that's left hanging from nothing goes back in the supply" {
+  var rig = lifted_line()
+  rig.tie(:at(high), :along(1, 20), 10)
+  expect cut_list(rig) == ["A–1 30", "1–2 20", "2–B 30", "C–1 25", "C–2 10"]
+  for _ in 0..2 { rig.remove(rig.ropes.size - 1) }
+  expect cut_list(rig) == ["A–B 80"]
+
+  rig = lifted_line()
+  rig.tie(:along(1, 20), :along(2, 5), 10)
+  while rig.ropes.find_where(rope => rope.from is :anchor(_)) is some(index) { rig.remove(index) }
+  expect rig.ropes.size > 1
+  rig.remove(rig.ropes.find_where(rope => rope.to == finish) else panic("B has a rope"))
+  expect rig == Rig(120)
+}

@@ -1,0 +1,19 @@
+// Small levels and rigs whose answers can be worked out by hand.
+import ./level { Anchor, Level }
+import ./rig { Point, Rig, finish, start }
+import ./vector { xy }
+
+pub const high = Point.anchor(2)
+
+// A and B are level and 60 ft apart, and C is 20 ft above the middle of the gap.
+pub fn gap(limits: [Int] = [9000, 9000, 9000]) -> Level {
+  places = [xy(0.0, 0.0), xy(60.0, 0.0), xy(30.0, -20.0)]
+  anchors = List.filled_by(3, i => Anchor { position: places[i], limit: limits[i] })
+  Level { supply: 400, anchors }
+}
+
+pub fn line(feet: rig.Feet) -> Rig {
+  var plan = Rig(400)
+  plan.tie(:at(start), :at(finish), feet)
+  plan
+}
