@@ -1,0 +1,55 @@
+// The walker takes the shortest way by rope from the first anchor to the second. She passes over
+// knots, but never over another anchor.
+import ./rig { Point, Rig, Rope, finish, start }
+import ./web { Stance }
+
+// One rope of the route. `rope` is its place in the rig, and `way` is that rope as she walks it.
+pub data Leg { rope: Size, way: Rope }
+
+fn length(legs: [Leg]) -> Int { legs.sum(leg => leg.way.feet) }
+
+// Returns none if there's no way across. This is Dijkstra's search.
+pub fn shortest(rig: Rig) -> List<Leg>? {
+  var open: List<List<Leg>> = [[]], reached = Set<Point>()
+  while open.pop() is some(legs) {
+    here = legs.last()?.way.to else start
+    if here == finish { return legs }
+    if reached.has(here) { continue }
+    reached.add(here)
+    for index, rope in rig.ropes {
+      next = rope.other_end(here)
+      if rope.touches(here) and (next is :knot(_) or next == finish) {
+        open.push(legs + [Leg { rope: index, way: Rope { from: here, to: next, feet: rope.feet } }])
+      }
+    }
+
+    open.sort_by(other => -length(other))
+  }
+
+  none
+}
+
+// A place on the route, `along` feet into one leg and `walked` feet from the start.
+pub data Spot { leg: Leg, along: Int, walked: Int }
+
+// Every whole foot of the route, with both of its ends.
+pub fn spots(legs: [Leg]) -> List<Spot> {
+  var found = List<Spot>()
+  for leg in legs {
+    for along in (if found.is_empty() { 0 } else { 1 })..=leg.way.feet {
+      found.push(Spot { leg, along, walked: found.size })
+    }
+  }
+
+  found
+}
+
+pub fn Spot.stance(self, rig: Rig) -> Stance {
+  is_forward = rig.ropes[@leg.rope].from == @leg.way.from
+  Stance { rope: @leg.rope, feet: F64(if is_forward { @along } else { @leg.way.feet - @along }) }
+}
+
+// The anchor or knot that she's standing on, if any.
+pub fn Spot.point(self) -> Point? {
+  if @along == 0 { @leg.way.from } else if @along == @leg.way.feet { @leg.way.to } else { none }
+}
