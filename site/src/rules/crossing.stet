@@ -1,0 +1,48 @@
+// Works out a whole crossing, a foot at a time. The page only plays it back.
+import ./level { Level }
+import ./rig { Rig }
+import ./route { Spot }
+import ./vector { Vector }
+import ./verdict { Step, Verdict }
+import ./web { Web }
+
+// She touches a flag that's within an arm's length of her shoulders.
+pub const arm_feet = 2.5
+const shoulder_feet = 4.5
+
+// This close to either end, she can steady herself against the rock without harm.
+const ledge_feet = 8.0
+
+// `steps` covers the whole route, even if the verdict stops her sooner.
+pub data Crossing { steps: List<Step>, verdict: Verdict }
+
+pub fn Crossing.last_step(self) -> read Step { @steps[@verdict.last] }
+
+pub fn shoulders(feet: Vector) -> Vector { feet - Vector { y: shoulder_feet } }
+
+// Returns none if no rope leads across.
+pub fn attempt(level: Level, rig: Rig) -> Crossing? {
+  legs = try route.shortest(rig)
+  var steps = List<Step>(), settled = web.hang(level, rig)
+  for spot in route.spots(legs) {
+    settled = web.hang(level, rig, stance: spot.stance(rig), near: settled)
+    steps.push(measure(level, spot, settled))
+  }
+
+  limits = level.anchors.map(anchor => anchor.limit)
+  Crossing { verdict: verdict.judge(limits, level.flags.size, steps), steps }
+}
+
+fn measure(level: Level, spot: Spot, web: Web) -> Step {
+  var flags = List<Int>()
+  for index, flag in level.flags {
+    if shoulders(web.walker).distance_to(flag) <= arm_feet { flags.push(index) }
+  }
+
+  Step { spot, web, hits_rock: hits_rock(level, web.walker), flags }
+}
+
+fn hits_rock(level: Level, feet: Vector) -> Bool {
+  if level.anchors[..2].any(end => end.position.distance_to(feet) <= ledge_feet) { return false }
+  level.rocks.any(rock => rock.contains(feet) or rock.contains(shoulders(feet)))
+}

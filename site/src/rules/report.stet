@@ -1,0 +1,61 @@
+// Puts the end of a crossing into words.
+import ./crossing { Crossing }
+import ./level { Level }
+import ./rig { Point, Rig }
+import ./route { Spot }
+import ./verdict
+
+pub data Report { title: Text, detail: Text }
+
+pub fn anchor_name(index: Size) -> Text { Point.anchor(u8(index)).label() }
+pub fn pounds(load: Int) -> Text { "{load.with_commas()} lb" }
+
+pub fn place(spot: Spot) -> Text {
+  way = spot.leg.way
+  match spot.point() {
+    some(point) => "at {point_name(point)}"
+    none => "{spot.along} ft along the rope from {point_name(way.from)} to {point_name(way.to)}"
+  }
+}
+
+pub fn point_name(point: Point) -> Text {
+  if point is :knot(_) { "knot {point.label()}" } else { "anchor {point.label()}" }
+}
+
+pub fn write(level: Level, rig: Rig, crossing: Crossing) -> Report {
+  step = crossing.last_step()
+  match crossing.verdict.outcome {
+    :crossed => Report { title: "She's across!", detail: praise(level, rig.used()) }
+    :overloaded(anchor) => Report {
+      title: "Anchor {anchor_name(anchor)} was overloaded",
+      detail: "It took {pounds(step.web.loads[anchor])}, and holds "
+        + "{pounds(level.anchors[anchor].limit)}. She stood {place(step.spot)}.",
+    }
+    :hit_rock => Report {
+      title: "She ran into the rock",
+      detail: "She stood {place(step.spot)}. Every anchor held.",
+    }
+    :missed_flags => missed_flags(level, crossing)
+  }
+}
+
+fn praise(level: Level, used: Int) -> Text {
+  star = if used <= level.par { "That earns the star." } else { "{level.par} ft earns the star." }
+  "Every anchor held, on {used} ft of rope. {star}"
+}
+
+fn missed_flags(level: Level, walk: Crossing) -> Report {
+  var misses = List<Text>()
+  for index, flag in level.flags {
+    if verdict.is_touched(walk.steps, index) { continue }
+    path = walk.steps.map(step => crossing.shoulders(step.web.walker))
+    nearest = path.min_by(point => point.distance_to(flag)) else panic("a crossing has steps")
+    side = if nearest.y < flag.y { "above" } else { "below" }
+    misses.push("{side} flag {index + 1}")
+  }
+
+  Report {
+    title: "She missed {misses.size.with_noun("flag", "flags")}",
+    detail: "Every anchor held and she reached B, but she passed {misses.join(" and ")}.",
+  }
+}

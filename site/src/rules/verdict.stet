@@ -1,0 +1,90 @@
+// Decides how a crossing ends, from what's measured at each foot of it.
+import ./route { Spot }
+import ./web { Web }
+
+// The web as it settles with the walker at one spot, and the flags that she can reach from there.
+pub data Step { spot: Spot, web: Web, hits_rock: Bool, flags: List<Int> }
+
+pub type Outcome = crossed | overloaded(anchor: Size) | hit_rock | missed_flags
+
+// `last` is the step at which the crossing ended.
+pub data Verdict { outcome: Outcome, last: Size }
+
+spec fn anchors_hold(limits: [Int], loads: [Int]) -> Bool {
+  every anchor in 0..limits.size { loads[anchor] <= limits[anchor] }
+}
+
+spec fn is_safe(limits: [Int], step: Step) -> Bool {
+  anchors_hold(limits, step.web.loads) and not step.hits_rock
+}
+
+// If several anchors are overloaded at once, the one that's furthest over its limit goes first.
+pub fn overloaded_anchor(limits: [Int], loads: [Int]) -> Size? {
+  require loads.size == limits.size
+  claim (result is none) == anchors_hold(limits, loads)
+  claim if result is some(worst) {
+    worst < limits.size and loads[worst] > limits[worst] and every other in 0..limits.size {
+      loads[other] - limits[other] <= loads[worst] - limits[worst]
+    }
+  }
+
+  var worst: Size? = none, excess = 0
+  for anchor, limit in limits {
+    invariant every seen in 0..anchor { loads[seen] - limits[seen] <= excess }
+    invariant match worst {
+      some(found) => found < anchor and 0 < excess and excess == loads[found] - limits[found]
+      none => excess == 0
+    }
+
+    if loads[anchor] - limit > excess {
+      worst = anchor
+      excess = loads[anchor] - limit
+    }
+  }
+
+  worst
+}
+
+pub fn is_touched(steps: [Step], flag: Int) -> Bool {
+  claim result == any step in steps { step.flags.has(flag) }
+
+  steps.any(step => step.flags.has(flag))
+}
+
+pub fn judge(limits: [Int], flag_count: Size, steps: [Step]) -> Verdict {
+  require steps.size > 0 and steps.all(step => step.web.loads.size == limits.size)
+
+  // She never walks on past an overloaded anchor or through rock.
+  claim result.last < steps.size
+  claim every earlier in 0..result.last { is_safe(limits, steps[earlier]) }
+
+  // An overload where she stopped is always reported, and an anchor that held is never blamed.
+  claim match result.outcome {
+    :overloaded(anchor) =>
+      anchor < limits.size and steps[result.last].web.loads[anchor] > limits[anchor]
+    else => anchors_hold(limits, steps[result.last].web.loads)
+  }
+
+  // She gets across exactly when every step is safe and every flag is touched.
+  spec is_all_safe = every step in steps { is_safe(limits, step) }
+  spec is_all_touched = every flag in 0..flag_count { is_touched(steps, flag) }
+  claim (result.outcome == :crossed) == (is_all_safe and is_all_touched)
+  claim (result.outcome == :missed_flags) == (is_all_safe and not is_all_touched)
+  claim if is_all_safe { result.last == steps.size - 1 }
+  claim if result.outcome == :hit_rock { steps[result.last].hits_rock }
+
+  for index, step in steps {
+    if overloaded_anchor(limits, step.web.loads) is some(anchor) {
+      return Verdict { outcome: :overloaded(anchor), last: index }
+    }
+
+    if step.hits_rock { return Verdict { outcome: :hit_rock, last: index } }
+  }
+
+  last = steps.size - 1
+  for flag in 0..flag_count {
+    if not is_touched(steps, flag) { return Verdict { outcome: :missed_flags, last } }
+  }
+
+  Verdict { outcome: :crossed, last }
+}
