@@ -1,7 +1,7 @@
 // A pen draws on a canvas in the level's feet.
 import browser
 import math { tau }
-import ./color { Color }
+import ./color { Color, ink }
 import ../rules/level
 import ../rules/vector { Vector }
 
@@ -79,4 +79,43 @@ pub fn Pen.glow(self, center: Vector, radius: F64, color: Color, opacity: F64) {
 
   @context.fill_style = gradient
   @context.fill_rect(center.x - radius, center.y - radius, 2.0 * radius, 2.0 * radius)
+}
+
+pub fn Pen.dashes(self, points: [Vector], color: Str, width: F64, dash: F64, gap: F64) {
+  @context.set_line_dash([dash, gap])
+  @line(points, color, width)
+  @context.set_line_dash(List<F64>())
+}
+
+// `share` is how much of the ring to draw, clockwise from the top.
+pub fn Pen.ring(self, center: Vector, radius: F64, color: Str, width: F64, share: F64 = 1.0) {
+  @context.begin_path()
+  @context.arc(center.x, center.y, radius, -tau / 4.0, (share - 0.25) * tau)
+  @stroke(color, width)
+}
+
+// `size` is in pixels.
+pub fn Pen.text(self, text: Str, center: Vector, color: Str, size: F64 = 12.0) {
+  @context.save()
+  @context.translate(center.x, center.y)
+  @context.scale(@pixel, @pixel)
+  @context.font = "600 {size}px system-ui, sans-serif"
+  @context.text_align = :center
+  @context.fill_style = color
+  @context.fill_text(text, 0, size * 0.36)
+  @context.restore()
+}
+
+// Text on a dark pill, which is kept inside the picture.
+pub fn Pen.tag(self, text: Str, near: Vector, color: Color) {
+  @context.font = "600 12px system-ui, sans-serif"
+  half = Vector { x: @context.measure_text(text).width / 2.0 * @pixel }
+  margin = half.x + 12.0 * @pixel
+  center = Vector {
+    x: near.x.clamp(margin, level.width - margin),
+    y: near.y.clamp(12.0 * @pixel, level.height - 12.0 * @pixel),
+  }
+
+  @line([center - half, center + half], ink.css(opacity: 0.78), 19.0 * @pixel)
+  @text(text, center, color.css())
 }

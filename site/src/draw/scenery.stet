@@ -2,6 +2,7 @@
 import ../rules/level { Level, height, width }
 import ../rules/vector { Vector, xy }
 import ./color { hex, white }
+import ./flags
 import ./noise { crags, scatter }
 import ./pen { Pen }
 import ./rocks
@@ -26,6 +27,7 @@ pub fn draw(pen: Pen, level: Level, level_index: Size) {
   hour = Hour.all[level_index % Hour.all.size]
   draw_sky(pen, hour)
   for depth in 0..range_count { draw_range(pen, hour, depth, level_index * 40 + depth * 7) }
+  flags.draw_garland(pen, level)
   for rock in level.rocks { rocks.draw(pen, rock, hex(hour.land), hex(hour.horizon)) }
   mist = hex(hour.sky).mix(hex(hour.horizon), 0.3)
   pen.fade(whole_picture, 60.0, height, [mist.css(opacity: 0.0), mist.css(opacity: 0.4)])

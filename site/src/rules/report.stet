@@ -1,7 +1,7 @@
 // Puts the end of a crossing into words.
 import ./crossing { Crossing }
 import ./level { Level }
-import ./rig { Point, Rig }
+import ./rig { Point, Refusal, Rig }
 import ./route { Spot }
 import ./verdict
 
@@ -57,5 +57,14 @@ fn missed_flags(level: Level, walk: Crossing) -> Report {
   Report {
     title: "She missed {misses.size.with_noun("flag", "flags")}",
     detail: "Every anchor held and she reached B, but she passed {misses.join(" and ")}.",
+  }
+}
+
+pub fn refusal(reason: Refusal) -> Text {
+  match reason {
+    :short_of_rope(feet) => "You're {feet} ft short of rope. Shorten or remove another."
+    :too_short => "A rope has to be at least 1 ft long."
+    :already_joined => "A rope already joins those two places."
+    :too_many_knots => "A web can have no more than {rig.max_knots} knots."
   }
 }

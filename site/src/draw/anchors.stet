@@ -1,0 +1,32 @@
+// Each anchor is a dial, which fills as its load nears its limit.
+import ../rules/level { Level, width }
+import ../rules/report
+import ../rules/vector { xy }
+import ./color { gold, green, ink, red, white }
+import ./pen { Pen }
+
+pub fn draw(pen: Pen, level: Level, loads: [Int]) {
+  for index, anchor in level.anchors {
+    (center, load) = (anchor.position, loads[index])
+    share = F64(load) / F64(anchor.limit)
+    tone = if load > anchor.limit { red } else if share > 0.8 { gold } else { green }
+    pen.disc(center, 13.0 * pen.pixel, ink.css())
+    pen.ring(center, 10.5 * pen.pixel, white.css(opacity: 0.4), 3.0 * pen.pixel)
+    if load > 0 {
+      pen.ring(center, 10.5 * pen.pixel, tone.css(), 3.0 * pen.pixel, share: share)
+    }
+
+    pen.text(report.anchor_name(index), center, white.css())
+
+    // The figures go on the rock's side of the anchor, clear of the ropes.
+    outward = (center.x - width / 2.0).sign()
+    offset = if index < 2 {
+      xy(54.0 * outward, 22.0)
+    } else {
+      xy(0.0, 27.0.copysign(center.y - 40.0))
+    }
+
+    figures = "{load.with_commas()} / {report.pounds(anchor.limit)}"
+    pen.tag(figures, center + offset * pen.pixel, if tone == green { white } else { tone })
+  }
+}

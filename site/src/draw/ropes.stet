@@ -1,0 +1,42 @@
+// The ropes, colored by their pull, and the knots between them.
+import ../rules/drape
+import ../rules/level { Level }
+import ../rules/vector { Vector }
+import ../rules/web { Web }
+import ./color { Color, hex, ink, white }
+import ./pen { Pen }
+
+// The legend in style.css has these colors too, from 0 lb up to 400.
+const scale = [0x5cd6ff, 0x5fe39a, 0xffe45c, 0xff9a3d, 0xff4d5e]
+const pounds_per_color = 100.0
+
+pub fn pull_color(pull: F64) -> Color {
+  place = min(pull / pounds_per_color, F64(scale.size - 1))
+  below = place.floor().to_int_clamped(0, scale.size - 2)
+  hex(scale[below]).mix(hex(scale[below + 1]), place - F64(below))
+}
+
+expect pull_color(200.0) == hex(0xffe45c) and pull_color(9000.0) == hex(0xff4d5e)
+
+pub fn draw(pen: Pen, level: Level, shown: Web) {
+  for span in shown.spans {
+    draw_span(pen, drape.curve(span, web.knot_load(level)), span.pull)
+  }
+
+  for point, position in shown.points {
+    if point is :anchor(_) { continue }
+    pen.disc(position, 8.5 * pen.pixel, ink.css())
+    pen.disc(position, 7.0 * pen.pixel, white.css())
+    pen.text(point.label(), position, ink.css(), size: 10.0)
+  }
+}
+
+fn draw_span(pen: Pen, curve: [Vector], pull: F64) {
+  if pull == 0.0 {
+    pen.line(curve, ink.css(opacity: 0.5), 4.5 * pen.pixel)
+    pen.dashes(curve, white.css(opacity: 0.9), 2.0 * pen.pixel, 5.0 * pen.pixel, 6.0 * pen.pixel)
+  } else {
+    pen.line(curve, ink.css(opacity: 0.75), 6.5 * pen.pixel)
+    pen.line(curve, pull_color(pull).css(), 3.6 * pen.pixel)
+  }
+}

@@ -1,0 +1,30 @@
+// The level that's open and the rig that's being built on it.
+import widgets/toasts
+import ./rules/aim { Grip }
+import ./rules/levels
+import ./rules/report
+import ./rules/rig { Refusal, Rig }
+import ./rules/web
+
+pub var level_index: Size = 0
+pub var plan = Rig(levels.all[0].supply)
+
+pub live level = levels.all[@level_index]
+pub live shown = web.hang(@level, @plan)
+pub live grips = aim.grips(@level, @shown)
+
+// Makes a change to the rig, or tells the player why it can't be made.
+fn change(make_change: fn(edit Rig) fails Refusal) -> ignorable Bool {
+  var changed = copy @plan
+  make_change(edit changed) catch refusal {
+    toasts.show(report.refusal(refusal), kind: :warning, duration: 3s)
+    return false
+  }
+
+  @plan = changed
+  true
+}
+
+pub fn tie(from: Grip, to: Grip) {
+  change(it => it.tie(from.hold, to.hold, aim.feet_between(from.position, to.position)))
+}

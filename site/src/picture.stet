@@ -1,0 +1,49 @@
+// Paints the state of the game on two canvases: the scenery, and all that moves in front of it.
+import browser
+import ./draw/anchors
+import ./draw/flags
+import ./draw/guides
+import ./draw/pen { Pen }
+import ./draw/ropes
+import ./draw/scenery
+import ./game
+import ./pointer
+import ./rules/aim
+
+// The scenery is slow to draw, so it's kept until the level or the canvas's size changes.
+pub fn paint_scenery(canvas: HTMLCanvasElement) {
+  var painted = (game.level_index, 0.0)
+  loop {
+    wanted = (game.level_index, F64(canvas.client_width) * window.device_pixel_ratio)
+    if wanted != painted and Pen.fresh(canvas) is some(pen) {
+      scenery.draw(pen, game.level, game.level_index)
+    }
+
+    painted = wanted
+    _ = await Window.next_frame()
+  }
+}
+
+pub fn paint_action(canvas: HTMLCanvasElement) {
+  loop {
+    now = await Window.next_frame()
+    if Pen.fresh(canvas) is some(pen) { draw_frame(pen, now / 1000.0) }
+  }
+}
+
+fn draw_frame(pen: Pen, time: F64) {
+  flags.draw_wind(pen, game.level, time)
+  flags.draw(pen, game.level, game.level.flags.map(_ => false), time)
+  ropes.draw(pen, game.level, game.shown)
+  draw_pointer(pen, time)
+  anchors.draw(pen, game.level, game.shown.loads)
+}
+
+fn draw_pointer(pen: Pen, time: F64) {
+  if pointer.hovered is some(grip) { guides.draw_hold(pen, grip.position) }
+  if pointer.new_rope() is some((from, to)) {
+    guides.draw_new_rope(pen, from, to, aim.feet_between(from, to), game.plan.left)
+  } else if game.level_index == 0 and game.plan.ropes.is_empty() {
+    guides.draw_invitation(pen, game.level, time)
+  }
+}

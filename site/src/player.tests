@@ -1,0 +1,25 @@
+// What a player does with the picture. Positions are in the level's feet.
+import test_tabs { BrowserTab, TestColor, css }
+
+pub fn canvas() -> Text { css("#web") }
+
+pub fn pixels(tab: BrowserTab, feet: F64) -> F64 { feet * tab.bounding_box(canvas()).width / 120.0 }
+
+pub fn point(tab: BrowserTab, at: (F64, F64)) {
+  tab.point_at(canvas(), pixels(tab, at.0), pixels(tab, at.1))
+}
+
+pub fn drag(tab: BrowserTab, from: (F64, F64), to: (F64, F64)) {
+  point(tab, from)
+  tab.pointer_down()
+  point(tab, to)
+  tab.pointer_up()
+}
+
+pub fn color_at(tab: BrowserTab, x: F64, y: F64) -> TestColor {
+  tab.color_at(canvas(), pixels(tab, x), pixels(tab, y))
+}
+
+// The first level's anchors are 76 ft apart.
+pub const anchor_a = (22.0, 31.0)
+pub const anchor_b = (98.0, 31.0)
