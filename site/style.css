@@ -1,8 +1,90 @@
 @import "stet/look";
 
-@palette { color: #ffb454; gray: cool }
+@palette { color: #ffc15e; gray: cool }
+
+:root {
+  --background: #10132a;
+  --card: #1a1e3a;
+  --popover: #232849;
+  --muted: #232849;
+  --accent: #2c3259;
+  --border: #2f355c;
+  --muted-foreground: #aab0d4;
+  --radius: 10px;
+  --font-heading: "Iowan Old Style", Palatino, Georgia, serif;
+  --gold: #ffd166;
+  --green: #5fe39a;
+  --red: #ff4d5e;
+  --side-width: 20rem;
+}
+
+/* The page is as wide as lets the picture and its controls fit the window's height. */
+.app {
+  max-width: max(60rem, (100dvh - 13.5rem) * 1.6 + var(--side-width) + 3rem);
+  margin-inline: auto;
+  padding: 0 1rem 0.5rem;
+  font-variant-numeric: tabular-nums;
+}
+
+.app > header { display: flex; flex-wrap: wrap; align-items: center; gap: 0 1.5rem; min-height: 3.5rem }
+h1 { display: flex; align-items: center; gap: 0.5rem; font-size: 1.4rem }
+h1 svg { color: var(--gold) }
+button { touch-action: manipulation }
+
+.level { display: grid; grid-template-columns: minmax(0, 1fr) var(--side-width); gap: 1rem }
+.play { display: grid; grid-template-columns: minmax(0, 1fr); gap: 0.6rem; align-content: start }
+
+/* The picture */
 
 .stage { position: relative; aspect-ratio: 120 / 75 }
 .stage canvas { position: absolute; inset: 0; width: 100%; height: 100%; border-radius: 14px }
 #web { touch-action: none; user-select: none }
 #web.grabbable { cursor: pointer }
+
+/* The figures */
+
+aside {
+  --background: var(--card);
+  display: flex;
+  flex-direction: column;
+  gap: 0.75rem;
+  padding: 1rem;
+  border-radius: 14px;
+  background: var(--card);
+  contain: size;
+  overflow-y: auto;
+}
+
+aside > * { flex: none }
+aside table { font-size: 0.875rem }
+aside :is(th, td) { height: 1.8rem; padding: 0 0.5rem; white-space: nowrap }
+aside td button.icon { width: 1.6rem; min-width: 0; height: 1.6rem; min-height: 0; padding: 0 }
+
+.supply p { display: flex; justify-content: space-between; align-items: baseline; color: var(--muted-foreground); font-size: 0.8rem }
+.supply b { color: var(--foreground); font-size: 0.95rem }
+.bar { height: 0.5rem; margin-top: 0.3rem; border-radius: 1rem; background: var(--border); overflow: hidden }
+.bar div {
+  height: 100%;
+  background: repeating-linear-gradient(120deg, var(--gold) 0 5px, #c9923a 5px 7px);
+  transition: width 0.2s;
+}
+
+.stepper { display: flex; align-items: center }
+.stepper span { min-width: 2.8rem; text-align: center }
+
+.legend { display: flex; gap: 0.75rem; color: var(--muted-foreground); font-size: 0.75rem }
+.legend > span { padding-top: 4px; border-top: 2px dashed white }
+.legend div {
+  display: flex;
+  flex: 1;
+  justify-content: space-between;
+  padding-top: 6px;
+  background: linear-gradient(90deg, #5cd6ff, #5fe39a, #ffe45c, #ff9a3d, #ff4d5e) top / 100% 4px no-repeat;
+}
+
+@media (max-width: 56rem) {
+  .app { padding-inline: 0.5rem }
+  .level { grid-template-columns: minmax(0, 1fr) }
+  aside { contain: none }
+  aside td button.icon { width: 2.4rem; height: 2.4rem }
+}

@@ -1,10 +1,25 @@
+import icons { Icon }
 import widgets/toasts
+import widgets/tooltips
+import ./views/ledger { AnchorTable, RopeTable, Supply }
 import ./views/stage { Stage }
 
 view Page() {
-  <main class="dark">
-    <h1>"A Web Between Peaks"</h1>
-    <Stage/>
+  <div class="app dark">
+    <header>
+      <h1><Icon name={icons.mountain_snow}/>"A Web Between Peaks"</h1>
+    </header>
+    <main class="level">
+      <div class="play">
+        <Stage/>
+      </div>
+      <aside>
+        <Supply/>
+        <RopeTable/>
+        <AnchorTable/>
+      </aside>
+    </main>
     <toasts.ToastList/>
-  </main>
+    <tooltips.Tooltips/>
+  </div>
 }

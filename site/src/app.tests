@@ -1,4 +1,5 @@
 import test_tabs { css, open_tab }
+import ./player
 
 with test_tabs
 
@@ -6,4 +7,10 @@ test "the page opens on a picture of the peaks" {
   tab = open_tab("/")
   expect tab.title() == "A Web Between Peaks"
   expect tab.color_at(css("canvas:first-child"), 400.0, 50.0).a == 255
+}
+
+test "the page fits a phone" {
+  tab = player.open_with_line(78)
+  tab.resize(360, 740)
+  expect not tab.overflows_horizontally(css("html"))
 }

@@ -28,3 +28,7 @@ fn change(make_change: fn(edit Rig) fails Refusal) -> ignorable Bool {
 pub fn tie(from: Grip, to: Grip) {
   change(it => it.tie(from.hold, to.hold, aim.feet_between(from.position, to.position)))
 }
+
+pub fn lengthen(rope: Size, feet: Int) { change(it => it.resize(rope, it.ropes[rope].feet + feet)) }
+
+pub fn remove(rope: Size) { change(it => it.remove(rope)) }

@@ -23,3 +23,16 @@ pub fn color_at(tab: BrowserTab, x: F64, y: F64) -> TestColor {
 // The first level's anchors are 76 ft apart.
 pub const anchor_a = (22.0, 31.0)
 pub const anchor_b = (98.0, 31.0)
+
+pub fn ropes(tab: BrowserTab) -> List<Text> { tab.texts(css("#ropes tbody tr:has(button)")) }
+pub fn anchors(tab: BrowserTab) -> List<Text> { tab.texts(css("#anchors tbody tr")) }
+pub fn supply(tab: BrowserTab) -> Text { tab.texts(css(".supply")).join("") }
+
+// Opens the first level, and ties a line of this length across it.
+pub fn open_with_line(feet: Int) -> BrowserTab {
+  tab = test_tabs.open_tab("/")
+  tab.set_frame_rate(10)
+  drag(tab, anchor_a, anchor_b)
+  for _ in 76..feet { tab.click("Lengthen A–B") }
+  tab
+}

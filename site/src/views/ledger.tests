@@ -1,0 +1,29 @@
+import test_tabs { open_tab }
+import ../player { anchors, open_with_line, ropes, supply }
+
+with test_tabs
+
+test "nothing is cut at first" {
+  tab = open_tab("/")
+  expect tab.is_visible("No rope is cut yet.")
+  expect supply(tab) == "0 ft cut + 100 ft left = 100 ft supply"
+}
+
+test "the figures follow a rope to the end of the supply, and back into it" {
+  tab = open_with_line(79)
+  expect ropes(tab) == ["A–B 79 ft slack"]
+  expect supply(tab) == "79 ft cut + 21 ft left = 100 ft supply"
+  for _ in 0..22 { tab.click("Lengthen A–B") }
+  expect supply(tab) == "100 ft cut + 0 ft left = 100 ft supply"
+  expect tab.is_visible("You're 1 ft short of rope. Shorten or remove another.")
+  tab.click("Remove A–B")
+  expect ropes(tab) == [] and supply(tab) == "0 ft cut + 100 ft left = 100 ft supply"
+}
+
+// A foot of stretch in 75 is 40,000 / 75 = 533 lb.
+test "a rope that's hauled tight loads both anchors" {
+  tab = open_with_line(76)
+  tab.click("Shorten A–B")
+  expect ropes(tab) == ["A–B 75 ft 533 lb"]
+  expect anchors(tab) == ["A 533 lb 300 lb", "B 533 lb 300 lb"]
+}
