@@ -41,6 +41,32 @@ button { touch-action: manipulation }
 #web { touch-action: none; user-select: none }
 #web.grabbable { cursor: pointer }
 
+/* Below the picture */
+
+.dock {
+  display: flex;
+  flex-wrap: wrap;
+  align-items: center;
+  gap: 0.5rem;
+  min-height: 5rem;
+  padding: 0.5rem 1rem;
+  border: 1px solid transparent;
+  border-radius: 14px;
+  background: var(--card);
+}
+
+.dock.ended { --tone: var(--red); border-color: var(--tone); background: color-mix(in srgb, var(--tone) 14%, var(--card)) }
+.dock.won { --tone: var(--green) }
+.dock hgroup { flex: 1 1 16rem }
+.dock h3 { font-size: 1.15rem }
+.dock p { color: var(--muted-foreground) }
+.dock.ended p { color: var(--foreground) }
+
+.controls { display: flex; flex-wrap: wrap; align-items: center; gap: 0.5rem 0.75rem }
+.controls .go { min-width: 11.5rem; min-height: 2.75rem; font-size: 1rem }
+.controls input { flex: 1; width: 6rem }
+.distance { min-width: 5.5rem; color: var(--muted-foreground) }
+
 /* The figures */
 
 aside {
@@ -85,6 +111,7 @@ aside td button.icon { width: 1.6rem; min-width: 0; height: 1.6rem; min-height: 
 @media (max-width: 56rem) {
   .app { padding-inline: 0.5rem }
   .level { grid-template-columns: minmax(0, 1fr) }
+  .controls .go { width: 100% }
   aside { contain: none }
   aside td button.icon { width: 2.4rem; height: 2.4rem }
 }

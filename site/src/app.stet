@@ -1,6 +1,8 @@
 import icons { Icon }
 import widgets/toasts
 import widgets/tooltips
+import ./views/controls { Controls }
+import ./views/dock { Dock }
 import ./views/ledger { AnchorTable, RopeTable, Supply }
 import ./views/stage { Stage }
 
@@ -12,6 +14,8 @@ view Page() {
     <main class="level">
       <div class="play">
         <Stage/>
+        <Dock/>
+        <Controls/>
       </div>
       <aside>
         <Supply/>

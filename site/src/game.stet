@@ -4,14 +4,12 @@ import ./rules/aim { Grip }
 import ./rules/levels
 import ./rules/report
 import ./rules/rig { Refusal, Rig }
-import ./rules/web
+import ./walk
 
 pub var level_index: Size = 0
 pub var plan = Rig(levels.all[0].supply)
 
 pub live level = levels.all[@level_index]
-pub live shown = web.hang(@level, @plan)
-pub live grips = aim.grips(@level, @shown)
 
 // Makes a change to the rig, or tells the player why it can't be made.
 fn change(make_change: fn(edit Rig) fails Refusal) -> ignorable Bool {
@@ -21,6 +19,7 @@ fn change(make_change: fn(edit Rig) fails Refusal) -> ignorable Bool {
     return false
   }
 
+  walk.return_to_rigging()
   @plan = changed
   true
 }

@@ -6,9 +6,13 @@ import ./draw/guides
 import ./draw/pen { Pen }
 import ./draw/ropes
 import ./draw/scenery
+import ./draw/walker { Figure }
 import ./game
 import ./pointer
 import ./rules/aim
+import ./rules/vector { xy }
+import ./rules/web { Web }
+import ./walk
 
 // The scenery is slow to draw, so it's kept until the level or the canvas's size changes.
 pub fn paint_scenery(canvas: HTMLCanvasElement) {
@@ -33,10 +37,26 @@ pub fn paint_action(canvas: HTMLCanvasElement) {
 
 fn draw_frame(pen: Pen, time: F64) {
   flags.draw_wind(pen, game.level, time)
-  flags.draw(pen, game.level, game.level.flags.map(_ => false), time)
-  ropes.draw(pen, game.level, game.shown)
+  if walk.phase != :walking and walk.forecast is some(forecast) { guides.draw_reach(pen, forecast) }
+  flags.draw(pen, game.level, walk.touched, time)
+  shown = walk.web_in_stride()
+  ropes.draw(pen, game.level, shown)
   draw_pointer(pen, time)
-  anchors.draw(pen, game.level, game.shown.loads)
+  anchors.draw(pen, game.level, walk.shown.loads)
+  draw_walker(pen, shown, time)
+}
+
+fn draw_walker(pen: Pen, shown: Web, time: F64) {
+  (start, finish) = (game.level.anchors[0].position, game.level.anchors[1].position)
+  figure = if walk.step == 0 and walk.phase != :walking {
+    Figure { feet: start - xy(3.5, 0.0) }
+  } else if walk.step == walk.route_feet {
+    Figure { feet: finish + xy(3.5, 0.0) }
+  } else {
+    Figure.on(shown, walk.feet)
+  }
+
+  walker.draw(pen, figure, game.level.wind_mph, time)
 }
 
 fn draw_pointer(pen: Pen, time: F64) {

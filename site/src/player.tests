@@ -31,8 +31,17 @@ pub fn supply(tab: BrowserTab) -> Text { tab.texts(css(".supply")).join("") }
 // Opens the first level, and ties a line of this length across it.
 pub fn open_with_line(feet: Int) -> BrowserTab {
   tab = test_tabs.open_tab("/")
-  tab.set_frame_rate(10)
+  tab.set_frame_rate(4)
   drag(tab, anchor_a, anchor_b)
   for _ in 76..feet { tab.click("Lengthen A–B") }
   tab
+}
+
+pub fn dock(tab: BrowserTab) -> List<Text> { tab.texts(css(".dock h3, .dock p")) }
+
+// Sends her across, and waits for the crossing to end.
+pub fn cross(tab: BrowserTab) {
+  tab.set_frame_rate(4)
+  tab.click("Send her across")
+  expect test_tabs.becomes_true(20s, () => not tab.is_visible("Stop"))
 }

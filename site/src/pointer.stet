@@ -4,6 +4,7 @@ import ./game
 import ./rules/aim { Grip }
 import ./rules/level
 import ./rules/vector { Vector, xy }
+import ./walk
 
 // A drag keeps positions and not holds, since the rig may change before it ends.
 data Drag { id: Int, from: Vector, has_moved: Bool = false }
@@ -17,7 +18,7 @@ var radius = 0.0
 pub live hovered = grip_near(@position)
 live held = grip_near(@drag?.from)
 
-fn grip_near(at: Vector?) -> Grip? { aim.nearest(game.grips, try at, @radius) }
+fn grip_near(at: Vector?) -> Grip? { aim.nearest(walk.grips, try at, @radius) }
 
 // The ends of the rope that's being drawn.
 pub fn new_rope() -> (Vector, Vector)? {

@@ -1,4 +1,5 @@
 // Marks that help with rigging, and aren't part of the scene.
+import ../rules/crossing { Crossing }
 import ../rules/level { Level }
 import ../rules/vector { Vector, xy }
 import ./color { red, white }
@@ -24,4 +25,14 @@ pub fn draw_invitation(pen: Pen, level: Level, time: F64) {
   pen.dashes([from, hand], white.css(opacity: 0.7), 2.0 * pen.pixel, 0.1, 1.0)
   draw_hold(pen, hand)
   pen.tag("Drag from A to B to tie a rope", from.toward(to, 0.5) - xy(0.0, 22.0 * pen.pixel), white)
+}
+
+// The band that her hands will sweep. A flag whose middle is inside it gets touched.
+pub fn draw_reach(pen: Pen, walk: Crossing) {
+  path = walk.steps.map(step => crossing.shoulders(step.web.walker))
+  pen.line(path, white.css(opacity: 0.15), 2.0 * crossing.arm_feet)
+  pen.dashes(path, white.css(opacity: 0.6), 1.6 * pen.pixel, 0.01, 1.1)
+  for step in walk.steps.filter(step => step.hits_rock) {
+    pen.disc(step.web.walker, 3.0 * pen.pixel, red.css())
+  }
 }

@@ -44,9 +44,10 @@ pub fn spots(legs: [Leg]) -> List<Spot> {
   found
 }
 
-pub fn Spot.stance(self, rig: Rig) -> Stance {
+pub fn Spot.stance(self, rig: Rig, short_by: F64 = 0.0) -> Stance {
+  feet = F64(@along) - short_by
   is_forward = rig.ropes[@leg.rope].from == @leg.way.from
-  Stance { rope: @leg.rope, feet: F64(if is_forward { @along } else { @leg.way.feet - @along }) }
+  Stance { rope: @leg.rope, feet: if is_forward { feet } else { F64(@leg.way.feet) - feet } }
 }
 
 // The anchor or knot that she's standing on, if any.

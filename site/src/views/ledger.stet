@@ -5,6 +5,7 @@ import extra/data_table { column }
 import ../game
 import ../rules/report
 import ../rules/web
+import ../walk
 import ./icon_button { IconButton }
 
 data RopeRow { index: Size, name: Text, feet: Int, pull: Text }
@@ -29,7 +30,7 @@ pub view Supply() {
 }
 
 fn rope_row(index: Size) -> RopeRow {
-  (rope, pull) = (game.plan.ropes[index], game.shown.pull_on(index))
+  (rope, pull) = (game.plan.ropes[index], walk.shown.pull_on(index))
   figure = if pull == 0.0 { "slack" } else { report.pounds(web.whole_pounds(pull)) }
   RopeRow { index, name: rope.label(), feet: rope.feet, pull: figure }
 }
@@ -89,7 +90,7 @@ view LengthStepper(row: RopeRow) {
 
 fn anchor_row(index: Size) -> AnchorRow {
   name = report.anchor_name(index)
-  AnchorRow { name, load: game.shown.loads[index], limit: game.level.anchors[index].limit }
+  AnchorRow { name, load: walk.shown.loads[index], limit: game.level.anchors[index].limit }
 }
 
 pub view AnchorTable() {

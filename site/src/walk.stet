@@ -1,0 +1,83 @@
+// Plays back the crossing of the rig that's being built.
+import ./game
+import ./rules/aim
+import ./rules/crossing
+import ./rules/verdict
+import ./rules/web { Web }
+
+const feet_per_second = 13.0
+
+pub type Phase = rigging | walking | ended
+
+pub var phase = Phase.rigging
+
+// How far along her route she is. While rigging, it's where the player is trying her weight.
+pub var feet = 0.0
+
+pub live forecast = crossing.attempt(game.level, game.plan)
+pub live route_feet = (@forecast?.steps.size else 1) - 1
+pub live step = @feet.floor().to_int_clamped(0, @route_feet)
+pub live outcome = if @phase == :ended { @forecast?.verdict.outcome } else { none }
+
+// The figures come from whole steps, so that they always agree with the verdict.
+pub live shown = match @forecast {
+  some(forecast) => forecast.steps[@step].web
+  none => web.hang(game.level, game.plan)
+}
+
+pub live grips = aim.grips(game.level, @shown)
+pub live touched = List.filled_by(game.level.flags.size, flag => has_touched(flag))
+
+fn has_touched(flag: Int) -> Bool {
+  @phase != :rigging
+    and @forecast is some(forecast)
+    and verdict.is_touched(forecast.steps[..@step + 1], flag)
+}
+
+// The web as it hangs between one whole step and the next, so that she moves smoothly.
+pub fn web_in_stride() -> Web {
+  if @forecast is some(forecast) and @phase == :walking and @step < @route_feet {
+    stance = forecast.steps[@step + 1].spot.stance(game.plan, short_by: F64(@step + 1) - @feet)
+    return web.hang(game.level, game.plan, stance: stance, near: @shown)
+  }
+
+  @shown
+}
+
+// Sends her across, or calls her back if she's on her way.
+pub fn toggle() {
+  @phase = if @phase == :walking or @forecast is none { :rigging } else { :walking }
+  @feet = 0.0
+}
+
+pub fn try_weight_at(foot: Int) {
+  @phase = :rigging
+  @feet = F64(foot)
+}
+
+pub fn reset() { try_weight_at(0) }
+
+// After a mishap her weight stays where it happened, so the player can watch a repair take effect.
+pub fn return_to_rigging() {
+  if @phase == :rigging and @forecast is not none { return }
+  try_weight_at(if @outcome is some(:overloaded(_) | :hit_rock) { @step } else { 0 })
+}
+
+task advance {
+  run while @phase == :walking
+
+  var last_frame = await Window.next_frame()
+  loop {
+    now = await Window.next_frame()
+
+    // A hidden tab gets no frames, so a long gap counts as a short one.
+    stride(min(now - last_frame, 250.0) / 1000.0)
+    last_frame = now
+  }
+}
+
+fn stride(seconds: F64) {
+  ending = @forecast?.verdict else return
+  @feet = min(@feet + feet_per_second * seconds, F64(ending.last))
+  if @step == ending.last { @phase = :ended }
+}

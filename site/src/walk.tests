@@ -1,0 +1,60 @@
+import test_tabs { css, open_tab, wait }
+import ./player { anchors, color_at, cross, dock, open_with_line, ropes }
+
+with test_tabs
+
+test "she can't be sent until there's a line" {
+  expect open_tab("/").is_disabled("Send her across")
+}
+
+// On a line of 82 ft, each half drops 15.9 ft in a stretched 41.2, so it holds 75 * 41.2 / 15.9,
+// which is 194 lb. The breeze moves a pound of that from B to A.
+test "trying her weight shows the pull in figures and in color" {
+  tab = open_with_line(82)
+  tab.type("Try her weight", "41")
+  wait(2s)
+  expect ropes(tab) == ["A–B 82 ft 195 lb"] and tab.is_visible("41 of 82 ft")
+  expect anchors(tab) == ["A 195 lb 300 lb", "B 193 lb 300 lb"]
+  yellow = color_at(tab, 41.0, 38.95)
+  expect yellow.r > 235 and yellow.g > 215 and yellow.b < 110
+}
+
+test "a good line takes her past the flag to the far peak" {
+  tab = open_with_line(82)
+  tab.click("Send her across")
+  wait(1s)
+  expect dock(tab) == ["She has touched 0 of 1 flag."] and color_at(tab, 60.8, 42.0).r == 255
+  wait(4s)
+  expect dock(tab) == ["She has touched 1 of 1 flag."] and color_at(tab, 59.2, 42.0).r < 120
+  wait(2s)
+  expect dock(tab)[0] == "She's across!"
+}
+
+// A separate calculation gives A 279.6 lb when she's 3 ft out, and 301.9 lb at 4 ft.
+test "a tight line fails, and her weight stays there while it's mended" {
+  tab = open_with_line(76)
+  cross(tab)
+  expect dock(tab) == [
+    "Anchor A was overloaded",
+    "It took 302 lb, and holds 300 lb. She stood 4 ft along the rope from anchor A to anchor B.",
+  ]
+  expect anchors(tab)[0] == "A 302 lb 300 lb"
+  for _ in 0..9 { tab.click("Lengthen A–B") }
+  expect tab.count(css(".dock.ended")) == 0 and anchors(tab)[0] == "A 150 lb 300 lb"
+}
+
+test "a line that's too short misses the flag" {
+  tab = open_with_line(79)
+  cross(tab)
+  expect dock(tab)
+    == ["She missed 1 flag", "Every anchor held and she reached B, but she passed above flag 1."]
+}
+
+test "stopping, or changing the rope under her, calls her back" {
+  tab = open_with_line(82)
+  tab.click("Send her across")
+  wait(2s)
+  tab.click(each("Stop", "Shorten A–B", "Remove A–B"))
+  wait(6s)
+  expect tab.value("Try her weight") == "0" and tab.count(css(".dock.ended")) == 0
+}
