@@ -34,6 +34,9 @@ button { touch-action: manipulation }
 .level { display: grid; grid-template-columns: minmax(0, 1fr) var(--side-width); gap: 1rem }
 .play { display: grid; grid-template-columns: minmax(0, 1fr); gap: 0.6rem; align-content: start }
 
+.levels { margin-inline-start: auto; gap: 0.25rem; border: none; box-shadow: none }
+.levels [role=tab] { justify-content: center; gap: 0.15rem; min-width: 2.75rem; padding-inline: 0.25rem }
+
 /* The picture */
 
 .stage { position: relative; aspect-ratio: 120 / 75 }
@@ -86,6 +89,12 @@ aside table { font-size: 0.875rem }
 aside :is(th, td) { height: 1.8rem; padding: 0 0.5rem; white-space: nowrap }
 aside td button.icon { width: 1.6rem; min-width: 0; height: 1.6rem; min-height: 0; padding: 0 }
 
+.briefing { display: grid; gap: 0.4rem }
+.briefing header { display: flex; align-items: center; justify-content: space-between }
+.briefing h2 { font-size: 1.3rem }
+.facts { display: flex; flex-wrap: wrap; gap: 0.1rem 0.8rem; color: var(--muted-foreground); font-size: 0.8rem }
+.facts span { display: flex; align-items: center; gap: 0.25rem }
+
 .supply p { display: flex; justify-content: space-between; align-items: baseline; color: var(--muted-foreground); font-size: 0.8rem }
 .supply b { color: var(--foreground); font-size: 0.95rem }
 .bar { height: 0.5rem; margin-top: 0.3rem; border-radius: 1rem; background: var(--border); overflow: hidden }
@@ -112,6 +121,9 @@ aside td button.icon { width: 1.6rem; min-width: 0; height: 1.6rem; min-height: 
   .app { padding-inline: 0.5rem }
   .level { grid-template-columns: minmax(0, 1fr) }
   .controls .go { width: 100% }
+  .app > header { padding-block: 0.5rem }
+  .levels { order: 1; width: 100%; gap: 0 }
+  .levels [role=tab] { flex: 1; min-width: 0 }
   aside { contain: none }
   aside td button.icon { width: 2.4rem; height: 2.4rem }
 }

@@ -1,6 +1,8 @@
 import icons { Icon }
+import widgets/tabs
 import widgets/toasts
 import widgets/tooltips
+import ./views/briefing { Briefing, LevelTabs }
 import ./views/controls { Controls }
 import ./views/dock { Dock }
 import ./views/ledger { AnchorTable, RopeTable, Supply }
@@ -10,18 +12,22 @@ view Page() {
   <div class="app dark">
     <header>
       <h1><Icon name={icons.mountain_snow}/>"A Web Between Peaks"</h1>
+      <LevelTabs/>
     </header>
-    <main class="level">
-      <div class="play">
-        <Stage/>
-        <Dock/>
-        <Controls/>
-      </div>
-      <aside>
-        <Supply/>
-        <RopeTable/>
-        <AnchorTable/>
-      </aside>
+    <main>
+      <tabs.Panel id="levels" class="level">
+        <div class="play">
+          <Stage/>
+          <Dock/>
+          <Controls/>
+        </div>
+        <aside>
+          <Briefing/>
+          <Supply/>
+          <RopeTable/>
+          <AnchorTable/>
+        </aside>
+      </tabs.Panel>
     </main>
     <toasts.ToastList/>
     <tooltips.Tooltips/>

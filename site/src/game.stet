@@ -31,3 +31,16 @@ pub fn tie(from: Grip, to: Grip) {
 pub fn lengthen(rope: Size, feet: Int) { change(it => it.resize(rope, it.ropes[rope].feet + feet)) }
 
 pub fn remove(rope: Size) { change(it => it.remove(rope)) }
+
+pub fn use_sample() {
+  sample = @level.rig_of(@level.sample_rig)
+  change(it => it = sample)
+  walk.reset()
+}
+
+pub fn open(index: Size) {
+  if index == @level_index { return }
+  @level_index = index
+  @plan = Rig(@level.supply)
+  walk.reset()
+}

@@ -45,3 +45,17 @@ pub fn cross(tab: BrowserTab) {
   tab.click("Send her across")
   expect test_tabs.becomes_true(20s, () => not tab.is_visible("Stop"))
 }
+
+// Opens a level, counting from 1, and takes its sample rig.
+pub fn open_sample(number: Int) -> BrowserTab {
+  tab = test_tabs.open_tab("/")
+  tab.set_frame_rate(4)
+  choose_level(tab, number)
+  tab.click("Hint")
+  tab.click("Show me a rig that works")
+  tab
+}
+
+pub fn choose_level(tab: BrowserTab, number: Int) {
+  tab.click(css("[role=tab]:nth-child({number})"))
+}

@@ -1,5 +1,5 @@
 // A level is a gap between two peaks, with its anchors, flags, wind and supply of rope.
-import ./rig { Rope }
+import ./rig { Rig, Rope }
 import ./vector { Vector }
 
 // Every level is this many feet across and down.
@@ -30,6 +30,13 @@ pub data Level {
 
 // The wind's push on the walker.
 pub fn Level.wind(self) -> Vector { Vector { x: drag * F64(@wind_mph * @wind_mph.abs()) } }
+
+// A rig of these ropes, or an empty one if they don't suit this level.
+pub fn Level.rig_of(self, ropes: [Rope]) -> Rig {
+  claim result.supply == @supply
+
+  Rig.restore(@supply, @anchors.size, ropes) else Rig(@supply)
+}
 
 // A point is inside if a ray from it crosses the outline an odd number of times.
 pub fn Rock.contains(self, point: Vector) -> Bool {

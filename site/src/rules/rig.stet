@@ -19,6 +19,13 @@ pub fn Point.label(self) -> Text {
   }
 }
 
+fn Point.exists(self, anchor_count: Size) -> Bool {
+  match self {
+    :anchor(index) => index < anchor_count
+    :knot(number) => 1 <= number <= max_knots
+  }
+}
+
 pub data Rope { from: Point, to: Point, feet: Feet }
 
 pub fn Rope.label(self) -> Text { "{@from.label()}–{@to.label()}" }
@@ -41,6 +48,18 @@ pub fn Rig.new(supply: Size) -> Rig {
   claim result.supply == supply and result.ropes.is_empty()
 
   Rig { supply, ropes: [], left: supply }
+}
+
+// Builds a rig from a list of ropes, or returns none if they couldn't be tied here.
+pub fn Rig.restore(supply: Size, anchor_count: Size, ropes: [Rope]) -> Rig? {
+  var rig = Rig(supply)
+  for rope in ropes {
+    if not rope.from.exists(anchor_count) or not rope.to.exists(anchor_count) { return none }
+    rig.add(rope) catch _ { return none }
+  }
+
+  rig.gather_fallen()
+  rig
 }
 
 pub fn Rig.used(self) -> Int {

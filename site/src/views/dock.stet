@@ -1,6 +1,8 @@
 // The strip below the picture, which says what has happened or what to do next.
+import icons { Icon }
 import ../game
 import ../rules/crossing { Crossing }
+import ../rules/levels
 import ../rules/report
 import ../walk
 
@@ -33,4 +35,9 @@ view Ending(crossing: Crossing) {
   live written = report.write(game.level, game.plan, crossing)
 
   <hgroup><h3>{@written.title}</h3><p>{@written.detail}</p></hgroup>
+  if walk.outcome == :crossed and game.level_index + 1 < levels.all.size {
+    <button class="primary" on.click={game.open(game.level_index + 1)}>
+      "Next crossing"<Icon name={icons.arrow_right}/>
+    </button>
+  }
 }

@@ -1,0 +1,62 @@
+// Choosing a level, and what the player is told about it.
+import icons { Icon }
+import widgets/dialog
+import widgets/tabs
+import ../game
+import ../rules/levels
+import ../rules/web
+
+const level_indexes: List<Size> = List.filled_by(levels.all.size, index => index)
+
+pub view LevelTabs() {
+  <tabs.Tabs
+    id="levels"
+    class="levels"
+    aria-label="Crossings"
+    items={level_indexes}
+    selected={game.level_index}
+    on.select={game.open(value)}
+  >
+    view label(index) { "{index + 1}" }
+  </tabs.Tabs>
+}
+
+pub view Briefing() {
+  var shows_hint = false
+
+  <section class="briefing">
+    <header>
+      <h2>{game.level.name}</h2>
+      <button class="ghost small" on.click={@shows_hint = true}>
+        <Icon name={icons.lightbulb}/>"Hint"
+      </button>
+    </header>
+    <p>{game.level.brief}</p>
+    <p class="facts">
+      <span><Icon name={icons.person_standing}/>"{web.walker_pounds.to_fixed(0)} lb"</span>
+      <span><Icon name={icons.wind}/>{wind_text(game.level.wind_mph)}</span>
+      <span><Icon name={icons.star}/>"{game.level.par} ft or less"</span>
+    </p>
+    if @shows_hint { <Hint on.close={@shows_hint = false}/> }
+  </section>
+}
+
+fn wind_text(mph: Int) -> Text { "{mph.abs()} mph {if mph < 0 { "←" } else { "→" }}" }
+
+view Hint(on.close) {
+  <dialog.Dialog aria-label="A hint" on.close={on.close()}>
+    <h2>{game.level.name}</h2>
+    <p>{game.level.hint}</p>
+    <footer>
+      <button
+        on.click={
+          game.use_sample()
+          on.close()
+        }
+      >
+        "Show me a rig that works"
+      </button>
+      <button class="primary" autofocus on.click={on.close()}>"Let me try"</button>
+    </footer>
+  </dialog.Dialog>
+}

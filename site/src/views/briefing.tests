@@ -1,0 +1,24 @@
+import test_tabs { css, wait }
+import ../player { choose_level, cross, dock, open_sample, ropes, supply }
+
+with test_tabs
+
+test "the hint's rig gets her across, and on to the next level" {
+  tab = open_sample(3)
+  expect tab.texts(css(".facts span")) == ["150 lb", "12 mph ←", "115 ft or less"]
+  expect supply(tab) == "118 ft cut + 17 ft left = 135 ft supply"
+  cross(tab)
+  expect dock(tab)
+    == ["She's across!", "Every anchor held, on 118 ft of rope. 115 ft earns the star."]
+  tab.click("Next crossing")
+  expect tab.texts(css("h2")) == ["Hold-Down"] and ropes(tab) == []
+}
+
+test "leaving a level ends the walk" {
+  tab = open_sample(8)
+  tab.click("Send her across")
+  wait(1s)
+  choose_level(tab, 1)
+  wait(1s)
+  expect tab.is_disabled("Send her across") and tab.is_visible("0 of 0 ft")
+}
