@@ -60,10 +60,15 @@ button { touch-action: manipulation }
 
 .dock.ended { --tone: var(--red); border-color: var(--tone); background: color-mix(in srgb, var(--tone) 14%, var(--card)) }
 .dock.won { --tone: var(--green) }
-.dock hgroup { flex: 1 1 16rem }
+.dock > :is(hgroup, p) { flex: 1 1 16rem }
 .dock h3 { font-size: 1.15rem }
 .dock p { color: var(--muted-foreground) }
 .dock.ended p { color: var(--foreground) }
+
+.adjuster { display: flex; align-items: center; gap: 0.3rem; margin-inline: auto }
+.adjuster button { min-width: 2.5rem; min-height: 2.5rem; padding-inline: 0.5rem }
+.adjuster div { display: grid; min-width: 5.5rem; text-align: center; line-height: 1.25 }
+.adjuster b { font-size: 1.1rem }
 
 .controls { display: flex; flex-wrap: wrap; align-items: center; gap: 0.5rem 0.75rem }
 .controls .go { min-width: 11.5rem; min-height: 2.75rem; font-size: 1rem }

@@ -38,8 +38,9 @@ pub fn paint_action(canvas: HTMLCanvasElement) {
 fn draw_frame(pen: Pen, time: F64) {
   flags.draw_wind(pen, game.level, time)
   if walk.phase != :walking and walk.forecast is some(forecast) { guides.draw_reach(pen, forecast) }
-  flags.draw(pen, game.level, walk.touched, time)
+  flags.draw(pen, game.level, walk.in_reach, walk.touched, time)
   shown = walk.web_in_stride()
+  if walk.phase != :walking { draw_selection(pen, shown) }
   ropes.draw(pen, game.level, shown)
   draw_pointer(pen, time)
   anchors.draw(pen, game.level, walk.shown.loads)
@@ -57,6 +58,13 @@ fn draw_walker(pen: Pen, shown: Web, time: F64) {
   }
 
   walker.draw(pen, figure, game.level.wind_mph, time)
+}
+
+fn draw_selection(pen: Pen, shown: Web) {
+  match game.selection else return {
+    :rope(index) => ropes.draw_halo(pen, game.level, shown, index)
+    :knot(knot) => if shown.points.get(knot) is some(position) { guides.draw_hold(pen, position) }
+  }
 }
 
 fn draw_pointer(pen: Pen, time: F64) {

@@ -53,7 +53,11 @@ pub fn release(event: PointerEvent) {
   move(event)
   (from, to, has_moved) = (@held, @hovered, @drag?.has_moved == true)
   cancel()
-  if not has_moved { return }
+  if not has_moved {
+    game.select(from)
+    return
+  }
+
   match (from, to) {
     (some(near), some(far)) => if near != far { game.tie(near, far) }
     (some(_), none) => toasts.show("End a rope on an anchor, a knot or another rope.", duration: 3s)

@@ -26,12 +26,12 @@ pub live shown = match @forecast {
 }
 
 pub live grips = aim.grips(game.level, @shown)
-pub live touched = List.filled_by(game.level.flags.size, flag => has_touched(flag))
+pub live touched = flags_touched_in(if @phase == :rigging { 0 } else { @step + 1 })
+pub live in_reach = flags_touched_in(@route_feet + 1)
 
-fn has_touched(flag: Int) -> Bool {
-  @phase != :rigging
-    and @forecast is some(forecast)
-    and verdict.is_touched(forecast.steps[..@step + 1], flag)
+fn flags_touched_in(step_count: Int) -> List<Bool> {
+  whole = @forecast else return List.filled(game.level.flags.size, false)
+  List.filled_by(game.level.flags.size, flag => verdict.is_touched(whole.steps[..step_count], flag))
 }
 
 // The web as it hangs between one whole step and the next, so that she moves smoothly.

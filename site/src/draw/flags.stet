@@ -23,11 +23,12 @@ pub fn draw_garland(pen: Pen, level: Level) {
   }
 }
 
-pub fn draw(pen: Pen, level: Level, touched: [Bool], time: F64) {
+// A flag lights up once her route passes it, and turns green when she has touched it.
+pub fn draw(pen: Pen, level: Level, in_reach: [Bool], touched: [Bool], time: F64) {
   for index, flag in level.flags {
-    tone = if touched[index] { green } else { gold }
+    tone = if touched[index] { green } else if in_reach[index] { gold } else { white }
     size = pen.pixel * 8.5
-    pen.glow(flag, 5.5 * size, tone, 0.55)
+    if in_reach[index] { pen.glow(flag, 6.5 * size, tone, 0.8) }
 
     // The cloth is held along its top, so its tails move the most.
     corners = [

@@ -31,6 +31,12 @@ pub fn draw(pen: Pen, level: Level, shown: Web) {
   }
 }
 
+pub fn draw_halo(pen: Pen, level: Level, shown: Web, rope: Size) {
+  for span in shown.spans.filter(span => span.rope == rope) {
+    pen.line(drape.curve(span, web.knot_load(level)), white.css(opacity: 0.5), 11.0 * pen.pixel)
+  }
+}
+
 fn draw_span(pen: Pen, curve: [Vector], pull: F64) {
   if pull == 0.0 {
     pen.line(curve, ink.css(opacity: 0.5), 4.5 * pen.pixel)

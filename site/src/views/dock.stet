@@ -5,6 +5,7 @@ import ../rules/crossing { Crossing }
 import ../rules/levels
 import ../rules/report
 import ../walk
+import ./adjuster { Adjuster }
 
 pub view Dock() {
   <div
@@ -18,17 +19,29 @@ pub view Dock() {
     } else {
       <p>{advice()}</p>
     }
+    if walk.phase != :walking and walk.outcome != :crossed { <Adjuster/> }
   </div>
 }
 
 fn advice() -> Text {
   if walk.phase == :walking {
-    "She has touched {walk.touched.count(it => it)} of {walk.touched.size.with_noun("flag", "flags")}."
+    "She has touched {flag_count(walk.touched)}."
   } else if walk.forecast is none {
     "She needs a line from A to B. Drag between anchors, knots and ropes to tie one."
+  } else if walk.in_reach.all(it => it) {
+    "Her reach covers every flag. Will the anchors hold, and will she clear the rock?"
   } else {
-    "The pale band is her reach. Adjust the ropes until it covers each flag, then send her across."
+    "The pale band is her reach, and it covers {flag_count(walk.in_reach)}. "
+      + if game.selection is none {
+        "Pick a rope or a knot to adjust it."
+      } else {
+        "Keep adjusting."
+      }
   }
+}
+
+fn flag_count(flags: [Bool]) -> Text {
+  "{flags.count(it => it)} of {flags.size.with_noun("flag", "flags")}"
 }
 
 view Ending(crossing: Crossing) {

@@ -1,0 +1,41 @@
+import test_tabs { BrowserTab, css }
+import ../player { choose_level, cross, dock, drag, open_with_line, ropes, supply }
+
+with test_tabs
+
+fn selected(tab: BrowserTab) -> List<Text> { tab.texts(css(".adjuster small, .adjuster b")) }
+
+test "a new rope is selected, and the advice follows its length" {
+  tab = open_with_line(76)
+  expect dock(tab) == ["The pale band is her reach, and it covers 0 of 1 flag. Keep adjusting."]
+  tab.click("Lengthen by 5 ft")
+  expect selected(tab) == ["Rope A–B", "81 ft"]
+  expect dock(tab)[0].starts_with("Her reach covers every flag.")
+  tab.click("Remove this rope")
+  expect selected(tab) == [] and ropes(tab) == []
+}
+
+test "a rope is knotted to another in midair, and the knot slides" {
+  tab = open_with_line(76)
+  choose_level(tab, 2)
+  expect selected(tab) == []
+
+  // C is 17 ft left of the new knot and 20 ft above it, which is 26.2 ft away.
+  drag(tab, (24.0, 33.0), (98.0, 33.0))
+  drag(tab, (11.0, 13.0), (28.0, 33.5))
+  expect selected(tab) == ["Rope C–1", "27 ft"]
+  drag(tab, (28.0, 33.0), (28.0, 33.0))
+  expect selected(tab) == ["Slide knot 1", "4 | 70 ft"]
+  tab.click("Slide 1 ft toward A")
+  expect selected(tab) == ["Slide knot 1", "3 | 71 ft"]
+  expect supply(tab) == "101 ft cut + 19 ft left = 120 ft supply"
+
+  drag(tab, (60.0, 33.0), (60.0, 33.0))
+  for _ in 0..3 {
+    tab.click("Lengthen by 1 ft")
+    tab.click("Shorten C–1")
+  }
+
+  cross(tab)
+  expect dock(tab)[1] == "Every anchor held, on 101 ft of rope. That earns the star."
+}
