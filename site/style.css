@@ -122,10 +122,20 @@ aside td button.icon { width: 1.6rem; min-width: 0; height: 1.6rem; min-height: 
   background: linear-gradient(90deg, #5cd6ff, #5fe39a, #ffe45c, #ff9a3d, #ff4d5e) top / 100% 4px no-repeat;
 }
 
+.tie-form { font-size: 0.85rem }
+.tie-form form { display: grid; grid-template-columns: 1fr 1fr auto; gap: 0.3rem }
+.tie-form select { width: 100%; min-width: 0 }
+
+.help { width: 38rem }
+.help h2 { outline: none }
+.help ol { display: grid; gap: 0.3rem }
+
 @media (max-width: 56rem) {
   .app { padding-inline: 0.5rem }
   .level { grid-template-columns: minmax(0, 1fr) }
-  .controls .go { width: 100% }
+  .controls .go { order: -2; flex: 1 1 55% }
+  .history { order: -1 }
+  .extras { margin-inline-start: auto }
   .app > header { padding-block: 0.5rem }
   .levels { order: 1; width: 100%; gap: 0 }
   .levels [role=tab] { flex: 1; min-width: 0 }

@@ -2,17 +2,21 @@ import icons { Icon }
 import widgets/tabs
 import widgets/toasts
 import widgets/tooltips
+import ./keys
 import ./views/briefing { Briefing, LevelTabs }
 import ./views/controls { Controls }
 import ./views/dock { Dock }
+import ./views/help { Help }
 import ./views/ledger { AnchorTable, RopeTable, Supply }
 import ./views/stage { Stage }
+import ./views/tie_form { TieForm }
 
 view Page() {
-  <div class="app dark">
+  <div class="app dark" on.keydown={keys.press(event)}>
     <header>
       <h1><Icon name={icons.mountain_snow}/>"A Web Between Peaks"</h1>
       <LevelTabs/>
+      <div class="extras"><Help/></div>
     </header>
     <main>
       <tabs.Panel id="levels" class="level">
@@ -26,6 +30,7 @@ view Page() {
           <Supply/>
           <RopeTable/>
           <AnchorTable/>
+          <TieForm/>
         </aside>
       </tabs.Panel>
     </main>

@@ -1,9 +1,10 @@
 // The level that's open and the rig that's being built on it.
+import extra/undo
 import widgets/toasts
 import ./rules/aim { Grip }
 import ./rules/levels
 import ./rules/report
-import ./rules/rig { Point, Refusal, Rig }
+import ./rules/rig { Point, Refusal, Rig, Rope }
 import ./walk
 
 pub type Selection = rope(Size) | knot(Point)
@@ -11,6 +12,7 @@ pub type Selection = rope(Size) | knot(Point)
 pub var level_index: Size = 0
 pub var plan = Rig(levels.all[0].supply)
 pub var selection: Selection? = none
+pub var history = undo.History<Rig>.new()
 
 pub live level = levels.all[@level_index]
 
@@ -22,9 +24,29 @@ fn change(make_change: fn(edit Rig) fails Refusal) -> ignorable Bool {
     return false
   }
 
+  if changed != @plan { @history.record(@plan) }
+  adopt(changed)
+  true
+}
+
+// Every change ends a walk, since the walk was on the old rig.
+fn adopt(changed: Rig) {
   walk.return_to_rigging()
   @plan = changed
-  true
+}
+
+pub fn undo_change() {
+  var earlier = copy @plan
+  if not @history.undo(edit earlier) { return }
+  @selection = none
+  adopt(earlier)
+}
+
+pub fn redo_change() {
+  var later = copy @plan
+  if not @history.redo(edit later) { return }
+  @selection = none
+  adopt(later)
 }
 
 pub fn tie(from: Grip, to: Grip) {
@@ -55,9 +77,9 @@ pub fn nudge(feet: Int) {
   }
 }
 
-pub fn use_sample() {
-  sample = @level.rig_of(@level.sample_rig)
-  change(it => it = sample)
+pub fn replace_ropes(ropes: [Rope]) {
+  replacement = @level.rig_of(ropes)
+  change(it => it = replacement)
   @selection = none
   walk.reset()
 }
@@ -66,6 +88,7 @@ pub fn open(index: Size) {
   if index == @level_index { return }
   @level_index = index
   @plan = Rig(@level.supply)
+  @history.clear()
   @selection = none
   walk.reset()
 }

@@ -50,7 +50,7 @@ view Hint(on.close) {
     <footer>
       <button
         on.click={
-          game.use_sample()
+          game.replace_ropes(game.level.sample_rig)
           on.close()
         }
       >

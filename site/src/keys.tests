@@ -1,0 +1,62 @@
+import test_tabs { css, open_tab }
+import ./player { anchor_a, anchor_b, choose_level, open_with_line, point, ropes, supply }
+
+with test_tabs
+
+test "keys adjust the rope, and undo and redo go through every change" {
+  tab = open_with_line(78)
+
+  // `press` would take "+" for the join between two keys.
+  for key in ["+", "=", "-"] {
+    tab.key_down(key)
+    tab.key_up(key)
+  }
+
+  expect ropes(tab) == ["A–B 79 ft slack"]
+  tab.click("Take it all down")
+  expect supply(tab) == "0 ft cut + 100 ft left = 100 ft supply"
+  tab.press("ctrl+z")
+  tab.click("Undo")
+  expect ropes(tab) == ["A–B 80 ft slack"]
+  tab.click("Redo")
+  expect supply(tab) == "79 ft cut + 21 ft left = 100 ft supply"
+}
+
+test "undo leaves nothing selected, and never brings a rig to another level" {
+  tab = open_with_line(76)
+  for key in ["ctrl+z", "+", "delete", "w"] { tab.press(key) }
+  expect ropes(tab) == [] and tab.is_enabled("Redo")
+  choose_level(tab, 2)
+  expect tab.is_disabled("Undo") and tab.is_disabled("Redo")
+}
+
+test "escape drops the rope that's being drawn" {
+  tab = open_tab("/")
+  point(tab, anchor_a)
+  tab.pointer_down()
+  point(tab, anchor_b)
+  tab.press("escape")
+  tab.pointer_up()
+  expect ropes(tab) == []
+}
+
+test "a web can be tied without dragging" {
+  tab = open_tab("/")
+  choose_level(tab, 3)
+  tab.click("Tie without dragging")
+  tab.click("Tie")
+  tab.type("From", "anchor C")
+  tab.type("To", "40 ft along A–B")
+  tab.click("Tie")
+  expect tab.texts(css("#ropes b, #ropes .stepper"))
+    == ["A–1", "40 ft", "1–B", "40 ft", "C–1", "29 ft"]
+  expect tab.is_disabled("Tie")
+}
+
+test "keys do nothing behind the help" {
+  tab = open_with_line(78)
+  tab.click("How to play")
+  tab.press("delete")
+  tab.click("Got it")
+  expect ropes(tab) == ["A–B 78 ft slack"]
+}
