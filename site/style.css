@@ -36,6 +36,8 @@ button { touch-action: manipulation }
 
 .levels { margin-inline-start: auto; gap: 0.25rem; border: none; box-shadow: none }
 .levels [role=tab] { justify-content: center; gap: 0.15rem; min-width: 2.75rem; padding-inline: 0.25rem }
+.starred { color: var(--gold); fill: var(--gold) }
+.crossed { color: var(--green) }
 
 /* The picture */
 

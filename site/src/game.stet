@@ -1,6 +1,7 @@
 // The level that's open and the rig that's being built on it.
 import extra/undo
 import widgets/toasts
+import ./progress
 import ./rules/aim { Grip }
 import ./rules/levels
 import ./rules/report
@@ -9,8 +10,8 @@ import ./walk
 
 pub type Selection = rope(Size) | knot(Point)
 
-pub var level_index: Size = 0
-pub var plan = Rig(levels.all[0].supply)
+pub var level_index: Size = progress.last_open()
+pub var plan = saved_rig(progress.last_open())
 pub var selection: Selection? = none
 pub var history = undo.History<Rig>.new()
 
@@ -33,6 +34,7 @@ fn change(make_change: fn(edit Rig) fails Refusal) -> ignorable Bool {
 fn adopt(changed: Rig) {
   walk.return_to_rigging()
   @plan = changed
+  progress.save_ropes(@level, changed.ropes)
 }
 
 pub fn undo_change() {
@@ -87,7 +89,21 @@ pub fn replace_ropes(ropes: [Rope]) {
 pub fn open(index: Size) {
   if index == @level_index { return }
   @level_index = index
-  @plan = Rig(@level.supply)
+  progress.save_open(@level)
+  load()
+}
+
+// Otherwise, a change or an undo here would overwrite what the other tab has built.
+pub fn follow_other_tab() {
+  if saved_rig(@level_index) != @plan { load() }
+}
+
+fn saved_rig(index: Size) -> Rig {
+  levels.all[index].rig_of(progress.ropes_on(levels.all[index]))
+}
+
+fn load() {
+  @plan = saved_rig(@level_index)
   @history.clear()
   @selection = none
   walk.reset()

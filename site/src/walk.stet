@@ -1,5 +1,6 @@
 // Plays back the crossing of the rig that's being built.
 import ./game
+import ./progress
 import ./rules/aim
 import ./rules/crossing
 import ./rules/verdict
@@ -79,5 +80,7 @@ task advance {
 fn stride(seconds: F64) {
   ending = @forecast?.verdict else return
   @feet = min(@feet + feet_per_second * seconds, F64(ending.last))
-  if @step == ending.last { @phase = :ended }
+  if @step < ending.last { return }
+  @phase = :ended
+  if ending.outcome == :crossed { progress.save_crossing(game.level, game.plan.used()) }
 }

@@ -1,5 +1,6 @@
 // A rig is the player's plan: which ropes have been cut from the supply, and what they're tied to.
 // It knows nothing of where things hang.
+import json { Json }
 
 // The time that a web takes to settle grows with the cube of its knots.
 pub const max_knots = 12
@@ -8,6 +9,7 @@ pub type Feet = Int where it >= 1
 
 // An anchor is known by its place in the level's list, and a knot by a number from 1.
 pub type Point = anchor(u8) | knot(Int)
+pub Point is Json
 
 pub const start = Point.anchor(0)
 pub const finish = Point.anchor(1)
@@ -27,6 +29,7 @@ fn Point.exists(self, anchor_count: Size) -> Bool {
 }
 
 pub data Rope { from: Point, to: Point, feet: Feet }
+pub Rope is Json
 
 pub fn Rope.label(self) -> Text { "{@from.label()}–{@to.label()}" }
 pub fn Rope.touches(self, point: Point) -> Bool { @from == point or @to == point }

@@ -3,6 +3,7 @@ import icons { Icon }
 import widgets/dialog
 import widgets/tabs
 import ../game
+import ../progress
 import ../rules/levels
 import ../rules/web
 
@@ -17,7 +18,14 @@ pub view LevelTabs() {
     selected={game.level_index}
     on.select={game.open(value)}
   >
-    view label(index) { "{index + 1}" }
+    view label(index) {
+      "{index + 1}"
+      if progress.has_star(levels.all[index]) {
+        <Icon name={icons.star} class="starred"/><span class="sr-only">"starred"</span>
+      } else if progress.best_on(levels.all[index]) is not none {
+        <Icon name={icons.check} class="crossed"/><span class="sr-only">"crossed"</span>
+      }
+    }
   </tabs.Tabs>
 }
 
@@ -36,6 +44,9 @@ pub view Briefing() {
       <span><Icon name={icons.person_standing}/>"{web.walker_pounds.to_fixed(0)} lb"</span>
       <span><Icon name={icons.wind}/>{wind_text(game.level.wind_mph)}</span>
       <span><Icon name={icons.star}/>"{game.level.par} ft or less"</span>
+      if progress.best_on(game.level) is some(feet) {
+        <span class="crossed"><Icon name={icons.check}/>"Your best is {feet} ft"</span>
+      }
     </p>
     if @shows_hint { <Hint on.close={@shows_hint = false}/> }
   </section>

@@ -1,6 +1,7 @@
 // The strip below the picture, which says what has happened or what to do next.
 import icons { Icon }
 import ../game
+import ../progress
 import ../rules/crossing { Crossing }
 import ../rules/levels
 import ../rules/report
@@ -52,5 +53,8 @@ view Ending(crossing: Crossing) {
     <button class="primary" on.click={game.open(game.level_index + 1)}>
       "Next crossing"<Icon name={icons.arrow_right}/>
     </button>
+  } else if walk.outcome == :crossed {
+    stars = levels.all.count(level => progress.has_star(level))
+    <b class="starred">"That's the last peak. You have {stars} of {levels.all.size} stars."</b>
   }
 }

@@ -1,0 +1,57 @@
+import test_tabs { css, open_blank_tab, open_tab, wait }
+import ./player { choose_level, cross, open_sample, open_with_line, ropes, supply }
+
+with test_tabs
+
+test "each level keeps its rig, through a reload" {
+  tab = open_with_line(78)
+  choose_level(tab, 2)
+  tab.reload()
+  expect tab.texts(css("h2")) == ["Rotten Ledge"] and ropes(tab) == []
+  choose_level(tab, 1)
+  expect ropes(tab) == ["A–B 78 ft slack"]
+}
+
+test "only a finished crossing counts, and the least rope is kept" {
+  set_time_limit(120s)
+  tab = open_with_line(80)
+  cross(tab)
+  expect tab.count(css(".crossed, .starred")) == 0
+  for _ in 0..2 { tab.click("Lengthen A–B") }
+  cross(tab)
+  expect tab.is_visible("Your best is 82 ft") and tab.count(css(".starred")) == 0
+  for change in ["Shorten A–B", "Lengthen A–B"] {
+    tab.click(change)
+    cross(tab)
+    expect tab.is_visible("Your best is 81 ft") and tab.count(css(".starred")) == 1
+  }
+}
+
+test "the last level ends with a count of stars" {
+  tab = open_sample(8)
+  tab.click("Shorten A–1")
+  cross(tab)
+  expect tab.is_visible("That's the last peak. You have 1 of 8 stars.")
+}
+
+test "two tabs work on one rig, and a change in one stops the walk in the other" {
+  first = open_with_line(82)
+  second = open_tab("/")
+  second.set_frame_rate(4)
+  first.click("Send her across")
+  second.click("Shorten A–B")
+  wait(1s)
+  expect ropes(first) == ["A–B 81 ft slack"] and first.is_disabled("Undo")
+  expect first.is_visible("Send her across")
+}
+
+test "a saved rig can't bring in more rope than the supply" {
+  tab = open_blank_tab()
+  feet = each(100, 101)
+  var forged = Progress {}
+  forged.ropes["First Light"] = [Rope { from: rig.start, to: rig.finish, feet }]
+  tab.store(:local, "progress", json.encode(forged))
+  tab.visit("/")
+  expect supply(tab)
+    .starts_with(if feet == 100 { "100 ft cut + 0 ft" } else { "0 ft cut + 100 ft" })
+}
