@@ -1,11 +1,13 @@
 // Paints the state of the game on two canvases: the scenery, and all that moves in front of it.
 import browser
 import ./draw/anchors
+import ./draw/endings
 import ./draw/flags
 import ./draw/guides
 import ./draw/pen { Pen }
 import ./draw/ropes
 import ./draw/scenery
+import ./draw/sway { Sway }
 import ./draw/walker { Figure }
 import ./game
 import ./pointer
@@ -28,23 +30,72 @@ pub fn paint_scenery(canvas: HTMLCanvasElement) {
   }
 }
 
+var motion = Sway(walk.shown)
+
+// The seconds since the crossing ended.
+var ending_age = 0.0
+
 pub fn paint_action(canvas: HTMLCanvasElement) {
+  stillness = window.match_media("(prefers-reduced-motion: reduce)")
+  var ended_at = 0.0
   loop {
-    now = await Window.next_frame()
-    if Pen.fresh(canvas) is some(pen) { draw_frame(pen, now / 1000.0) }
+    time = (await Window.next_frame()) / 1000.0
+    if walk.phase != :ended { ended_at = time }
+    @ending_age = if stillness.matches { F64.infinity() } else { time - ended_at }
+    target = walk.web_in_stride()
+    if walk.phase != :rigging or stillness.matches { @motion = Sway(target) }
+    shown = @motion.follow(target, time)
+    pen = Pen.fresh(canvas) else continue
+    draw_frame(pen, shown, if stillness.matches { 0.0 } else { time })
   }
 }
 
-fn draw_frame(pen: Pen, time: F64) {
+fn draw_frame(pen: Pen, shown: Web, time: F64) {
   flags.draw_wind(pen, game.level, time)
   if walk.phase != :walking and walk.forecast is some(forecast) { guides.draw_reach(pen, forecast) }
   flags.draw(pen, game.level, walk.in_reach, walk.touched, time)
-  shown = walk.web_in_stride()
-  if walk.phase != :walking { draw_selection(pen, shown) }
+  if walk.outcome is some(:overloaded(anchor)) and @ending_age < endings.fall_seconds {
+    draw_collapse(pen, anchor, time)
+    return
+  }
+
+  if walk.phase == :rigging { draw_selection(pen, shown) }
+  draw_ending(pen, time)
   ropes.draw(pen, game.level, shown)
   draw_pointer(pen, time)
   anchors.draw(pen, game.level, walk.shown.loads)
   draw_walker(pen, shown, time)
+}
+
+// The anchor tears out, and then the picture goes back to that moment for the player to study.
+fn draw_collapse(pen: Pen, anchor: Size, time: F64) {
+  var fallen = walk.wreck else return
+
+  // A rope that's falling is slack.
+  for edit span in fallen.spans { span.pull = 0.0 }
+  share = min(@ending_age / 1.4, 1.0)
+  ropes.draw(pen, game.level, sway.between(walk.shown, fallen, share * share * (3.0 - 2.0 * share)))
+  anchors.draw(pen, game.level, walk.shown.loads)
+  endings.draw_burst(pen, game.level.anchors[anchor].position, endings.rubble, 24, @ending_age)
+  if walk.step == 0 {
+    draw_walker(pen, walk.shown, time)
+  } else {
+    endings.draw_fall(pen, walk.shown.walker, game.level.wind_mph, @ending_age)
+  }
+}
+
+fn draw_ending(pen: Pen, time: F64) {
+  match walk.outcome else return {
+    :crossed =>
+      endings.draw_burst(pen, walk.shown.walker + xy(3.5, -6.0), endings.confetti, 70, @ending_age)
+    :overloaded(anchor) => endings.draw_alarm(pen, game.level.anchors[anchor].position, time)
+    :hit_rock => endings.draw_alarm(pen, walk.shown.walker, time)
+    :missed_flags => {
+      for index, flag in game.level.flags {
+        if not walk.touched[index] { endings.draw_alarm(pen, flag, time) }
+      }
+    }
+  }
 }
 
 fn draw_walker(pen: Pen, shown: Web, time: F64) {
@@ -52,7 +103,7 @@ fn draw_walker(pen: Pen, shown: Web, time: F64) {
   figure = if walk.step == 0 and walk.phase != :walking {
     Figure { feet: start - xy(3.5, 0.0) }
   } else if walk.step == walk.route_feet {
-    Figure { feet: finish + xy(3.5, 0.0) }
+    Figure { feet: finish + xy(3.5, 0.0), is_cheering: walk.outcome == :crossed }
   } else {
     Figure.on(shown, walk.feet)
   }

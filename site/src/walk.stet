@@ -26,6 +26,15 @@ pub live shown = match @forecast {
   none => web.hang(game.level, game.plan)
 }
 
+// What's left of the web once an overloaded anchor has torn out.
+pub live wreck: Web? = match (@outcome, @forecast) {
+  (some(:overloaded(anchor)), some(forecast)) => {
+    stance = forecast.last_step().spot.stance(game.plan)
+    web.hang(game.level, game.plan, stance: stance, near: @shown, torn: anchor)
+  }
+  else => none
+}
+
 pub live grips = aim.grips(game.level, @shown)
 pub live touched = flags_touched_in(if @phase == :rigging { 0 } else { @step + 1 })
 pub live in_reach = flags_touched_in(@route_feet + 1)

@@ -58,3 +58,12 @@ test "stopping, or changing the rope under her, calls her back" {
   wait(6s)
   expect tab.value("Try her weight") == "0" and tab.count(css(".dock.ended")) == 0
 }
+
+test "the line falls, and then the picture returns to the moment of the overload" {
+  tab = open_with_line(76)
+  cross(tab)
+  wait(1.5s)
+  expect color_at(tab, 90.0, 31.25).a < 100
+  wait(2s)
+  expect color_at(tab, 90.0, 31.25).a == 255
+}

@@ -11,7 +11,13 @@ const leggings = hex(0xe8386d)
 
 // `stride` is the feet that she has walked. `balance` spreads her arms and `climb` raises them to
 // hold a steep rope, each from 0 to 1.
-pub data Figure { feet: Vector, stride: F64 = 0.4, balance: F64 = 0.0, climb: F64 = 0.0 }
+pub data Figure {
+  feet: Vector,
+  stride: F64 = 0.4,
+  balance: F64 = 0.0,
+  climb: F64 = 0.0,
+  is_cheering: Bool = false,
+}
 
 // She walks while the rope that holds her is shallow, and climbs where it's steep.
 pub fn Figure.on(shown: Web, stride: F64) -> Figure {
@@ -47,7 +53,8 @@ fn leg(figure: Figure, hip: Vector, side: F64) -> List<Vector> {
 fn arm(figure: Figure, shoulders: Vector, side: F64, sway: F64) -> List<Vector> {
   spread = xy(side * 2.2, -0.7 + side * sway * 0.6)
   raised = xy(side * 0.5, -1.9 + side * figure.stride.sin() * 0.3)
-  hand = xy(side * 0.8, 2.0).toward(spread, figure.balance).toward(raised, figure.climb)
+  free = if figure.is_cheering { xy(side * 1.6, -1.8 + sway) } else { xy(side * 0.8, 2.0) }
+  hand = free.toward(spread, figure.balance).toward(raised, figure.climb)
   elbow = hand * 0.5 + xy(side * (0.2 + 0.6 * figure.climb), 0.25 * figure.balance)
   [shoulders, shoulders + elbow, shoulders + hand]
 }

@@ -61,12 +61,22 @@ fn Hanging.add_trodden(edit self, whole: Strand, stance: Stance, guess: Vector) 
 }
 
 // Settles the web. With no stance, the walker waits on the rock at the start. Passing a similar web
-// as `near` only makes this quicker.
-pub fn hang(level: Level, rig: Rig, stance: Stance? = none, near: Web? = none) -> Web {
+// as `near` only makes this quicker. An anchor that's `torn` out of the rock hangs like a knot.
+pub fn hang(
+  level: Level,
+  rig: Rig,
+  stance: Stance? = none,
+  near: Web? = none,
+  torn: Size? = none,
+) -> Web {
   var hanging = Hanging {}
   for index, anchor in level.anchors {
     node = hanging.add_node(Node { position: anchor.position, is_fixed: true })
     hanging.nodes[:anchor(u8(index))] = node
+  }
+
+  if torn is some(index) {
+    hanging.net.nodes[index] = Node { position: hanging.position(index), load: knot_load(level) }
   }
 
   midair = level.anchors[0].position.toward(level.anchors[1].position, 0.5)

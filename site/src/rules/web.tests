@@ -40,3 +40,8 @@ test "on a knot that hangs from above, that rope has all the weight" {
   plan.tie(:at(high), :along(0, 50), 45)
   expect hang(gap(), plan, stance: middle).loads == [0, 0, 152]
 }
+
+test "when an anchor tears out, the line hangs from the other" {
+  web = hang(gap(), line(100), stance: middle, torn: 0)
+  expect web.walker.distance_to(xy(60.0, 50.19)) < 0.02 and web.loads[1] == 152
+}
