@@ -1,4 +1,6 @@
+import ./aim
 import ./crossing
+import ./web
 
 fn gets_across(level: Level, ropes: [Rope]) -> Bool {
   crossing.attempt(level, level.rig_of(ropes))?.verdict.outcome == :crossed
@@ -32,4 +34,45 @@ test "ropes that don't suit a level give an empty rig" {
   unfit =
     each(rope(a, c, 9), rope(a, :knot(13), 9), rope(a, a, 9), rope(a, b, 101), rope(one, two, 9))
   expect all[0].rig_of([unfit]).ropes.is_empty()
+}
+
+type Move = tie(u8, u8) | resize(u8, i8) | slide(u8, i8) | remove(u8)
+
+fn play(level: Level, edit plan: rig.Rig, move: Move) {
+  count = plan.ropes.size
+  match move {
+    :tie(first, second) => {
+      grips = aim.grips(level, web.hang(level, plan))
+      (from, to) = (grips[Int(first) % grips.size], grips[Int(second) % grips.size])
+      plan.tie(from.hold, to.hold, aim.feet_between(from.position, to.position))
+    }
+    :resize(index, feet) => if count > 0 { plan.resize(Int(index) % count, feet) }
+    :slide(knot, feet) => plan.slide(:knot(knot % 4), feet)
+    :remove(index) => if count > 0 { plan.remove(Int(index) % count) }
+  }
+}
+
+// Adds up the pulls that the page would show, without the solver's help.
+fn force_left_on_walker(level: Level, settled: web.Web) -> F64 {
+  var force = level.wind() + xy(0.0, 150.0)
+  for span in settled.spans {
+    if span.from == settled.walker { force += (span.to - span.from).direction() * span.pull }
+    if span.to == settled.walker { force += (span.from - span.to).direction() * span.pull }
+  }
+
+  force.length()
+}
+
+test "whatever the player builds, the ropes hold her in balance" (number: u8, moves: List<Move>) {
+  level = Level { ..all[Int(number) % all.size], supply: 400 }
+  var plan = level.rig_of(level.sample_rig)
+  for move in moves {
+    play(level, edit plan, move) catch _ { continue }
+  }
+
+  expect level.rig_of(plan.ropes) == plan
+  walk = crossing.attempt(level, plan) else return
+  for step in walk.steps.filter(step => step.spot.point() is none) {
+    expect force_left_on_walker(level, step.web) < 0.01
+  }
 }
