@@ -3,10 +3,12 @@ import widgets/tabs
 import widgets/toasts
 import widgets/tooltips
 import ./keys
+import ./sound
 import ./views/briefing { Briefing, LevelTabs }
 import ./views/controls { Controls }
 import ./views/dock { Dock }
 import ./views/help { Help }
+import ./views/icon_button { IconButton }
 import ./views/ledger { AnchorTable, RopeTable, Supply }
 import ./views/stage { Stage }
 import ./views/tie_form { TieForm }
@@ -16,7 +18,7 @@ view Page() {
     <header>
       <h1><Icon name={icons.mountain_snow}/>"A Web Between Peaks"</h1>
       <LevelTabs/>
-      <div class="extras"><Help/></div>
+      <div class="extras"><SoundSwitch/><Help/></div>
     </header>
     <main>
       <tabs.Panel id="levels" class="level">
@@ -37,4 +39,12 @@ view Page() {
     <toasts.ToastList/>
     <tooltips.Tooltips/>
   </div>
+}
+
+view SoundSwitch() {
+  <IconButton
+    icon={if sound.is_on { icons.volume_2 } else { icons.volume_x }}
+    label={if sound.is_on { "Turn sound off" } else { "Turn sound on" }}
+    on.click={sound.toggle()}
+  />
 }

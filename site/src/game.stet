@@ -6,6 +6,7 @@ import ./rules/aim { Grip }
 import ./rules/levels
 import ./rules/report
 import ./rules/rig { Point, Refusal, Rig, Rope }
+import ./sound
 import ./walk
 
 pub type Selection = rope(Size) | knot(Point)
@@ -53,10 +54,15 @@ pub fn redo_change() {
 
 pub fn tie(from: Grip, to: Grip) {
   feet = aim.feet_between(from.position, to.position)
-  if change(it => it.tie(from.hold, to.hold, feet)) { @selection = :rope(@plan.ropes.size - 1) }
+  if not change(it => it.tie(from.hold, to.hold, feet)) { return }
+  @selection = :rope(@plan.ropes.size - 1)
+  sound.pluck(feet)
 }
 
-pub fn lengthen(rope: Size, feet: Int) { change(it => it.resize(rope, it.ropes[rope].feet + feet)) }
+pub fn lengthen(rope: Size, feet: Int) {
+  length = @plan.ropes[rope].feet + feet
+  if change(it => it.resize(rope, length)) { sound.pluck(length) }
+}
 
 pub fn remove(rope: Size) {
   @selection = none

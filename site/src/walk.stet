@@ -5,6 +5,7 @@ import ./rules/aim
 import ./rules/crossing
 import ./rules/verdict
 import ./rules/web { Web }
+import ./sound
 
 const feet_per_second = 13.0
 
@@ -88,8 +89,11 @@ task advance {
 
 fn stride(seconds: F64) {
   ending = @forecast?.verdict else return
+  flags_before = @touched
   @feet = min(@feet + feet_per_second * seconds, F64(ending.last))
+  if @touched != flags_before { sound.chime(@touched.count(it => it)) }
   if @step < ending.last { return }
   @phase = :ended
+  sound.announce(ending.outcome)
   if ending.outcome == :crossed { progress.save_crossing(game.level, game.plan.used()) }
 }
