@@ -7,7 +7,8 @@
   --card: #1a1e3a;
   --popover: #232849;
   --muted: #232849;
-  --accent: #2c3259;
+  --accent: #363d6b;
+  --secondary: #2f355c;
   --border: #2f355c;
   --muted-foreground: #aab0d4;
   --radius: 10px;
@@ -27,6 +28,7 @@
 }
 
 .app > header { display: flex; flex-wrap: wrap; align-items: center; gap: 0 1.5rem; min-height: 3.5rem }
+.app :is(h1, h2, h3) { margin: 0; font-family: var(--font-heading) }
 h1 { display: flex; align-items: center; gap: 0.5rem; font-size: 1.4rem }
 h1 svg { color: var(--gold) }
 button { touch-action: manipulation }
@@ -80,7 +82,6 @@ button { touch-action: manipulation }
 /* The figures */
 
 aside {
-  --background: var(--card);
   display: flex;
   flex-direction: column;
   gap: 0.75rem;
@@ -88,11 +89,17 @@ aside {
   border-radius: 14px;
   background: var(--card);
   contain: size;
+  min-height: min(100dvh - 5.5rem, 44rem);
   overflow-y: auto;
 }
 
 aside > * { flex: none }
 aside table { font-size: 0.875rem }
+aside :is(#ropes, #anchors, table, thead, tr, th, td) { background: transparent; box-shadow: none }
+#ropes th:nth-child(2) { text-align: center }
+
+/* The pull takes the spare room, so that the buttons stay put as its figure changes. */
+#ropes th:nth-child(3) { width: 100% }
 aside :is(th, td) { height: 1.8rem; padding: 0 0.5rem; white-space: nowrap }
 aside td button.icon { width: 1.6rem; min-width: 0; height: 1.6rem; min-height: 0; padding: 0 }
 
@@ -111,7 +118,7 @@ aside td button.icon { width: 1.6rem; min-width: 0; height: 1.6rem; min-height: 
   transition: width 0.2s;
 }
 
-.stepper { display: flex; align-items: center }
+.stepper { display: flex; align-items: center; justify-content: center }
 .stepper span { min-width: 2.8rem; text-align: center }
 
 .legend { display: flex; gap: 0.75rem; color: var(--muted-foreground); font-size: 0.75rem }
@@ -128,6 +135,7 @@ aside td button.icon { width: 1.6rem; min-width: 0; height: 1.6rem; min-height: 
 .tie-form form { display: grid; grid-template-columns: 1fr 1fr auto; gap: 0.3rem }
 .tie-form select { width: 100%; min-width: 0 }
 
+.app dialog h2 { margin-bottom: 0.75rem; font-size: 1.3rem }
 .help { width: 38rem }
 .help h2 { outline: none }
 .help ol { display: grid; gap: 0.3rem }
@@ -137,10 +145,15 @@ aside td button.icon { width: 1.6rem; min-width: 0; height: 1.6rem; min-height: 
   .level { grid-template-columns: minmax(0, 1fr) }
   .controls .go { order: -2; flex: 1 1 55% }
   .history { order: -1 }
+  h1 { font-size: 1.2rem }
+  .app > header { column-gap: 0 }
+
+  /* The words below it change, and mustn't move its buttons from under a finger. */
+  .adjuster { order: -1 }
   .extras { margin-inline-start: auto }
   .app > header { padding-block: 0.5rem }
   .levels { order: 1; width: 100%; gap: 0 }
   .levels [role=tab] { flex: 1; min-width: 0 }
-  aside { contain: none }
+  aside { contain: none; min-height: 0 }
   aside td button.icon { width: 2.4rem; height: 2.4rem }
 }

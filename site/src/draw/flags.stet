@@ -17,7 +17,9 @@ pub fn draw_garland(pen: Pen, level: Level) {
     tone = hex(garland_colors[i % garland_colors.size])
     pen.shape([left, right, right + lean, left + lean], tone.css(opacity: 0.55))
   }
+}
 
+pub fn draw_cords(pen: Pen, level: Level) {
   for flag in level.flags {
     pen.line([garland_at(flag.x), flag], white.css(opacity: 0.28), 0.09)
   }

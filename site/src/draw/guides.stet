@@ -24,7 +24,7 @@ pub fn draw_invitation(pen: Pen, level: Level, time: F64) {
   hand = from.toward(to, share * share * (3.0 - 2.0 * share))
   pen.dashes([from, hand], white.css(opacity: 0.7), 2.0 * pen.pixel, 0.1, 1.0)
   draw_hold(pen, hand)
-  pen.tag("Drag from A to B to tie a rope", from.toward(to, 0.5) - xy(0.0, 22.0 * pen.pixel), white)
+  pen.tag("Drag from A to B to tie a rope", from.toward(to, 0.5) - xy(0.0, 34.0 * pen.pixel), white)
 }
 
 // The band that her hands will sweep. A flag whose middle is inside it gets touched.

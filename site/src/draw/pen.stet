@@ -1,7 +1,7 @@
 // A pen draws on a canvas in the level's feet.
 import browser
 import math { tau }
-import ./color { Color, ink }
+import ./color { Color, ink, white }
 import ../rules/level
 import ../rules/vector { Vector }
 
@@ -116,6 +116,6 @@ pub fn Pen.tag(self, text: Str, near: Vector, color: Color) {
     y: near.y.clamp(12.0 * @pixel, level.height - 12.0 * @pixel),
   }
 
-  @line([center - half, center + half], ink.css(opacity: 0.78), 19.0 * @pixel)
-  @text(text, center, color.css())
+  @line([center - half, center + half], ink.css(opacity: 0.9), 19.0 * @pixel)
+  @text(text, center, color.mix(white, 0.2).css())
 }

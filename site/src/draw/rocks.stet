@@ -6,14 +6,14 @@ import ./color { Color, ink, white }
 import ./noise { crags, scatter }
 import ./pen { Pen }
 
-pub fn draw(pen: Pen, rock: Rock, land: Color, light: Color) {
+pub fn draw(pen: Pen, rock: Rock, land: Color, light: Color, has_snow: Bool = true) {
   outline = roughen(rock.outline)
   stone = land.mix(ink, 0.55)
   pen.shape(outline, stone.css())
   pen.context.save()
   pen.context.clip()
   draw_facets(pen, stone, light)
-  draw_snow(pen, rock, light)
+  if has_snow { draw_snow(pen, rock, light) }
   pen.line(outline, light.css(opacity: 0.08), 2.6)
   pen.line(outline, light.css(opacity: 0.35), 0.4)
   pen.context.restore()
@@ -58,7 +58,7 @@ fn facet_corner(column: Int, row: Int) -> Vector {
 fn draw_snow(pen: Pen, rock: Rock, light: Color) {
   summit = rock.outline.min_by(corner => corner.y) else return
   depth = 7.5 - summit.y / 7.0
-  if summit.y < 0.0 or depth < 1.0 { return }
+  if depth < 1.0 { return }
   var cap: List<Vector> = [summit + xy(10.0, -1.0), summit + xy(-10.0, -1.0)]
   for i in -20..=20 {
     cap.push(summit + xy(F64(i) / 2.0, depth * (1.0 + crags(summit.x + F64(i) / 2.5, 3) * 0.6)))

@@ -11,13 +11,13 @@ import ./rocks
 table Hour | zenith: Int | sky: Int | horizon: Int | land: Int | sun_x: F64 | sun_y: F64
     | stars: Int {
   dawn      | 0x232a5c | 0x8a5a94 | 0xffb58a | 0x39346b | 40.0 | 43.0 | 50
-  morning   | 0x1f4f8f | 0x5c93c4 | 0xf6dcb8 | 0x2c4c78 | 34.0 | 24.0 | 0
-  noon      | 0x14549c | 0x3f8fcc | 0xbfe6ee | 0x1f5470 | 68.0 | 15.0 | 0
-  afternoon | 0x1d5670 | 0x569aa0 | 0xf4e2a8 | 0x27525c | 82.0 | 19.0 | 0
+  morning   | 0x1f4f8f | 0x5c93c4 | 0xe8c6a4 | 0x2c4c78 | 34.0 | 24.0 | 0
+  noon      | 0x14549c | 0x3583c2 | 0x96cde4 | 0x1f5470 | 68.0 | 15.0 | 0
+  afternoon | 0x1d5670 | 0x569aa0 | 0xdcc88e | 0x27525c | 82.0 | 19.0 | 0
   storm     | 0x1c2433 | 0x4a5a70 | 0xb4b8b0 | 0x2a3848 | 88.0 | 24.0 | 0
   sunset    | 0x3a2458 | 0xb4506a | 0xffb060 | 0x55294f | 78.0 | 44.0 | 0
   dusk      | 0x141a45 | 0x47418a | 0xe08a9c | 0x27265a | 86.0 | 56.0 | 110
-  night     | 0x070b22 | 0x14244e | 0x3c6490 | 0x14224a | 72.0 | 16.0 | 260
+  night     | 0x070b22 | 0x1e3468 | 0x5484b4 | 0x182a58 | 72.0 | 16.0 | 260
 }
 
 const range_count = 5
@@ -27,10 +27,15 @@ pub fn draw(pen: Pen, level: Level, level_index: Size) {
   hour = Hour.all[level_index % Hour.all.size]
   draw_sky(pen, hour)
   for depth in 0..range_count { draw_range(pen, hour, depth, level_index * 40 + depth * 7) }
-  flags.draw_garland(pen, level)
-  for rock in level.rocks { rocks.draw(pen, rock, hex(hour.land), hex(hour.horizon)) }
+  is_under_arch = level.rocks.any(rock => rock.contains(xy(width / 2.0, 0.0)))
+  if not is_under_arch { flags.draw_garland(pen, level) }
+  flags.draw_cords(pen, level)
+  for rock in level.rocks {
+    rocks.draw(pen, rock, hex(hour.land), hex(hour.horizon), has_snow: not is_under_arch)
+  }
+
   mist = hex(hour.sky).mix(hex(hour.horizon), 0.3)
-  pen.fade(whole_picture, 60.0, height, [mist.css(opacity: 0.0), mist.css(opacity: 0.4)])
+  pen.fade(whole_picture, 60.0, height, [mist.css(opacity: 0.0), mist.css(opacity: 0.25)])
 }
 
 fn draw_sky(pen: Pen, hour: Hour) {

@@ -1,4 +1,4 @@
-import test_tabs { open_tab }
+import test_tabs { css, open_tab }
 import ../player { anchors, open_with_line, ropes, supply }
 
 with test_tabs
@@ -26,4 +26,12 @@ test "a rope that's hauled tight loads both anchors" {
   tab.click("Shorten A–B")
   expect ropes(tab) == ["A–B 75 ft 533 lb"]
   expect anchors(tab) == ["A 533 lb 300 lb", "B 533 lb 300 lb"]
+}
+
+test "a long figure isn't cut off, and doesn't move the buttons" {
+  tab = open_with_line(76)
+  button = tab.bounding_box("Shorten A–B")
+  for _ in 0..2 { tab.click("Shorten A–B") }
+  expect ropes(tab) == ["A–B 74 ft 1,081 lb"] and tab.bounding_box("Shorten A–B") == button
+  expect not tab.overflows_horizontally(css("#ropes, #ropes td:nth-child(3)"))
 }
