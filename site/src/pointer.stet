@@ -15,7 +15,7 @@ var position: Vector? = none
 // How near, in feet, the pointer has to be to take hold of something.
 var radius = 0.0
 
-pub live hovered = grip_near(@position)
+pub live hovered = if walk.phase == :walking { none } else { grip_near(@position) }
 live held = grip_near(@drag?.from)
 
 fn grip_near(at: Vector?) -> Grip? { aim.nearest(walk.grips, try at, @radius) }
@@ -37,7 +37,8 @@ fn follow(event: PointerEvent) -> Vector {
 fn is_second_finger(event: PointerEvent) -> Bool { @drag is some(drag) and drag.id != event.id }
 
 pub fn press(event: PointerEvent) {
-  if event.button != 0 or is_second_finger(event) { return }
+  // While she walks, the web moves too much to take hold of.
+  if walk.phase == :walking or event.button != 0 or is_second_finger(event) { return }
   from = follow(event)
   @drag = Drag { id: event.id, from }
 }

@@ -40,3 +40,11 @@ test "an interrupted touch ties nothing, and a stray finger doesn't spoil a drag
   tab.finger_up()
   expect shows_ropes(tab, "1 rope")
 }
+
+test "touching the picture doesn't disturb a walk" {
+  tab = player.open_with_line(82)
+  tab.click("Send her across")
+  wait(1s)
+  player.drag(tab, anchor_a, anchor_a)
+  expect tab.is_visible("Stop")
+}

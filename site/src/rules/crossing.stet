@@ -29,8 +29,7 @@ pub fn attempt(level: Level, rig: Rig) -> Crossing? {
     steps.push(measure(level, spot, settled))
   }
 
-  limits = level.anchors.map(anchor => anchor.limit)
-  Crossing { verdict: verdict.judge(limits, level.flags.size, steps), steps }
+  Crossing { verdict: verdict.judge(level.limits(), level.flags.size, steps), steps }
 }
 
 fn measure(level: Level, spot: Spot, web: Web) -> Step {

@@ -28,6 +28,8 @@ pub data Level {
   sample_rig: List<Rope> = [],  // It gets her across, but not within par.
 }
 
+pub fn Level.limits(self) -> List<Int> { @anchors.map(anchor => anchor.limit) }
+
 // The wind's push on the walker.
 pub fn Level.wind(self) -> Vector { Vector { x: drag * F64(@wind_mph * @wind_mph.abs()) } }
 

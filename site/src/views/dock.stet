@@ -5,6 +5,7 @@ import ../progress
 import ../rules/crossing { Crossing }
 import ../rules/levels
 import ../rules/report
+import ../rules/verdict
 import ../walk
 import ./adjuster { Adjuster }
 
@@ -29,6 +30,8 @@ fn advice() -> Text {
     "She has touched {flag_count(walk.touched)}."
   } else if walk.forecast is none {
     "She needs a line from A to B. Drag between anchors, knots and ropes to tie one."
+  } else if verdict.overloaded_anchor(game.level.limits(), walk.shown.loads) is some(anchor) {
+    "Anchor {report.anchor_name(anchor)} is over its limit. Add slack, or share its load."
   } else if walk.in_reach.all(it => it) {
     "Her reach covers every flag. Will the anchors hold, and will she clear the rock?"
   } else {

@@ -26,6 +26,7 @@ test "a rope that's hauled tight loads both anchors" {
   tab.click("Shorten A–B")
   expect ropes(tab) == ["A–B 75 ft 533 lb"]
   expect anchors(tab) == ["A 533 lb 300 lb", "B 533 lb 300 lb"]
+  expect player.dock(tab) == ["Anchor A is over its limit. Add slack, or share its load."]
 }
 
 test "a long figure isn't cut off, and doesn't move the buttons" {
