@@ -21,3 +21,8 @@ test "sound stays off once it's turned off" {
   tab.reload()
   expect tab.is_visible("Turn sound on")
 }
+
+test "the page survives random use" {
+  set_time_limit(120s)
+  player.open_sample(each(2, 7)).run_random_steps(60)
+}
