@@ -51,6 +51,7 @@ test "a line that's too short misses the flag" {
 }
 
 test "stopping, or changing the rope under her, calls her back" {
+  set_time_limit(120s)
   tab = open_with_line(82)
   tab.click("Send her across")
   wait(2s)

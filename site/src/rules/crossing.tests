@@ -56,3 +56,8 @@ test "rock stops her" {
     == "She ran into the rock | She stood 13 ft along the rope from anchor A to anchor B. "
       + "Every anchor held."
 }
+
+test "so does rock at the height of her shoulders" {
+  roof = Rock { outline: [xy(25.0, 37.0), xy(35.0, 37.0), xy(30.0, 20.0)] }
+  expect ending(Level { ..gap(), rocks: [roof] }, line(100)).starts_with("She ran into the rock")
+}

@@ -24,6 +24,7 @@ test "a rope that was drawn from the far side is walked from its other end" {
   plan.tie(:at(finish), :at(start), 70)
   places = spots(shortest(plan) else [])
   expect places.size == 71 and places[10].stance(plan).feet == 60.0
+  expect places[10].stance(plan, short_by: 0.25).feet == 60.25
   expect places[0].point() == start and places[1].point() is none and places[70].point() == finish
 }
 

@@ -45,3 +45,11 @@ test "when an anchor tears out, the line hangs from the other" {
   web = hang(gap(), line(100), stance: middle, torn: 0)
   expect web.walker.distance_to(xy(60.0, 50.19)) < 0.02 and web.loads[1] == 152
 }
+
+// A knot weighs 2 lb, and a wind of 40 mph pushes it with 1.2 lb.
+test "the wind moves an empty web too" {
+  var plan = line(200)
+  plan.tie(:at(high), :along(0, 100), 10)
+  knot = hang(Level { ..gap(), wind_mph: 40 }, plan).spans[2].to
+  expect knot.distance_to(xy(30.0, -20.0) + xy(1.2, 2.0).direction() * 10.0) < 0.05
+}

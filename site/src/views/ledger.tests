@@ -13,6 +13,7 @@ test "the figures follow a rope to the end of the supply, and back into it" {
   tab = open_with_line(79)
   expect ropes(tab) == ["A–B 79 ft slack"]
   expect supply(tab) == "79 ft cut + 21 ft left = 100 ft supply"
+  expect tab.attribute(css(".bar div"), "style") is some(style) and style.contains(" 79%")
   for _ in 0..22 { tab.click("Lengthen A–B") }
   expect supply(tab) == "100 ft cut + 0 ft left = 100 ft supply"
   expect tab.is_visible("You're 1 ft short of rope. Shorten or remove another.")
