@@ -2,7 +2,8 @@
 
 @palette { color: #ffc15e; gray: cool }
 
-:root {
+/* The page is always dark. */
+:root:has(.dark) {
   --background: #10132a;
   --card: #1a1e3a;
   --popover: #232849;

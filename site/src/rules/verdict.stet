@@ -30,6 +30,7 @@ pub fn overloaded_anchor(limits: [Int], loads: [Int]) -> Size? {
 
   var worst: Size? = none, excess = 0
   for anchor, limit in limits {
+    // No anchor so far is further over its limit than `worst` is.
     invariant every seen in 0..anchor { loads[seen] - limits[seen] <= excess }
     invariant match worst {
       some(found) => found < anchor and 0 < excess and excess == loads[found] - limits[found]
