@@ -53,6 +53,7 @@ pub fn paint_action(canvas: HTMLCanvasElement) {
 fn draw_frame(pen: Pen, shown: Web, time: F64) {
   flags.draw_wind(pen, game.level, time)
   if walk.phase != :walking and walk.forecast is some(forecast) { guides.draw_reach(pen, forecast) }
+  draw_ending(pen, time)
   flags.draw(pen, game.level, walk.in_reach, walk.touched, time)
   if walk.outcome is some(:overloaded(anchor)) and @ending_age < endings.fall_seconds {
     draw_collapse(pen, anchor, time)
@@ -60,7 +61,6 @@ fn draw_frame(pen: Pen, shown: Web, time: F64) {
   }
 
   if walk.phase == :rigging { draw_selection(pen, shown) }
-  draw_ending(pen, time)
   ropes.draw(pen, game.level, shown)
   draw_pointer(pen, time)
   anchors.draw(pen, game.level, walk.shown.loads)
