@@ -1,12 +1,6 @@
-import ./fixtures { gap, high, line }
+import ./fixtures { ending, gap, high, line }
 import ./level { Rock }
-import ./report
 import ./vector { xy }
-
-fn ending(level: Level, plan: Rig) -> Text {
-  written = report.write(level, plan, attempt(level, plan) else panic("there's a route"))
-  "{written.title} | {written.detail}"
-}
 
 expect attempt(gap(), Rig(100)) is none
 

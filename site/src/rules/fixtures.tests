@@ -1,5 +1,7 @@
 // Small levels and rigs whose answers can be worked out by hand.
+import ./crossing
 import ./level { Anchor, Level }
+import ./report
 import ./rig { Point, Rig, finish, start }
 import ./vector { xy }
 
@@ -16,4 +18,10 @@ pub fn line(feet: rig.Feet) -> Rig {
   var plan = Rig(400)
   plan.tie(:at(start), :at(finish), feet)
   plan
+}
+
+// The title and the detail of the report on a crossing.
+pub fn ending(level: Level, plan: Rig) -> Text {
+  written = report.write(level, plan, crossing.attempt(level, plan) else panic("there's a route"))
+  "{written.title} | {written.detail}"
 }
