@@ -3,7 +3,10 @@ import ./crossing
 import ./level { Anchor, Level }
 import ./report
 import ./rig { Point, Rig, finish, start }
-import ./vector { xy }
+import ./route { Leg, Spot }
+import ./vector { Vector, xy }
+import ./verdict { Step }
+import ./web { Web }
 
 pub const high = Point.anchor(2)
 
@@ -24,4 +27,14 @@ pub fn line(feet: rig.Feet) -> Rig {
 pub fn ending(level: Level, plan: Rig) -> Text {
   written = report.write(level, plan, crossing.attempt(level, plan) else panic("there's a route"))
   "{written.title} | {written.detail}"
+}
+
+// A step over the gap with her feet at exactly this place, where she loads and touches nothing.
+pub fn step_at(feet: Vector) -> Step {
+  Step {
+    spot: Spot { leg: Leg { rope: 0, way: line(100).ropes[0] }, along: 1, walked: 1 },
+    web: Web { points: Map(), spans: [], loads: [0, 0, 0], walker: feet },
+    hits_rock: false,
+    flags: [],
+  }
 }

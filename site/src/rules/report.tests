@@ -1,5 +1,6 @@
-import ./fixtures { ending, line }
+import ./fixtures { ending, gap, line, step_at }
 import ./levels
+import ./vector { Vector, xy }
 
 fn level_named(name: Str) -> Level {
   levels.all.first_where(level => level.name == name) else panic("no such level")
@@ -31,4 +32,83 @@ test "a tight line passes above a flag, and a slack one below" {
   first_light = level_named("First Light")
   expect ending(first_light, line(79)) == "She missed 1 flag | {she_passed} above flag 1."
   expect ending(first_light, line(100)) == "She missed 1 flag | {she_passed} below flag 1."
+}
+
+// What's reported of a flag at (0, 0), if her shoulders follow this path and don't touch it.
+fn side_named(path: [Vector]) -> Text {
+  level = Level { ..gap(), flags: [xy(0.0, 0.0)] }
+  steps = path.map(point => step_at(point + xy(0.0, 4.5)))
+  walk = Crossing { steps, verdict: verdict.judge(level.limits(), 1, steps) }
+  write(level, line(100), walk).detail.replace("{she_passed} ", "").replace(" flag 1.", "")
+}
+
+// A stride, 4 ft wide, that comes to the flag's cord after `lead` feet. It's then over or under
+// the flag by `distance`, which has few values so that passes are often equally near.
+data Pass { is_over: Bool, distance: Distance, lead: Lead, slope: Slope }
+type Distance = Int where 3 <= it <= 6
+type Lead = Int where 1 <= it <= 3
+type Slope = Int where -6 <= it <= 6
+type Passes = List<Pass> where 1 <= it.size <= 5
+
+test "however she zigzags, the nearest pass decides, or the earlier of two" (passes: Passes) {
+  var path = List<Vector>(), heading = each(1.0, -1.0), deciding = passes[0]
+  for pass in passes {
+    y = if pass.is_over { -pass.distance } else { pass.distance }
+    for x in [-pass.lead, 4 - pass.lead] {
+      path.push(xy(F64(x) * heading, F64(y + x * pass.slope)))
+    }
+
+    heading = -heading
+    if pass.distance < deciding.distance { deciding = pass }
+  }
+
+  expect side_named(path) == if deciding.is_over { "above" } else { "below" }
+}
+
+test "a step that lands straight over the flag is a pass, even if she turns back there" {
+  expect side_named([xy(-1.0, 3.0), xy(0.0, -4.0), xy(1.0, 3.0)]) == "above"
+  side = each(-1.0, 1.0)
+  expect side_named([xy(side, -4.0), xy(0.0, -4.0), xy(side * 4.0, 9.0), xy(-side, 9.0)]) == "above"
+}
+
+test "a climb straight over the flag counts where it comes nearest" {
+  (from, to) = each((-9.0, -3.0), (-3.0, -9.0), (-3.0, -3.0))
+  expect side_named([xy(0.0, from), xy(0.0, to), xy(9.0, 5.0), xy(-9.0, 5.0)]) == "above"
+}
+
+test "a path that doesn't run over the flag's middle is below it" {
+  expect side_named([xy(-3.0, -3.0), xy(4.0, 4.0)]) == "below"
+  expect side_named([xy(0.0, -3.0), xy(0.0, 4.0)]) == "below"
+  expect side_named([xy(-9.0, -5.0), xy(-1.0, -5.0)]) == "below"
+}
+
+// The ends of each stride that takes her shoulders from one side of a flag to the other.
+fn points_astride(walk: Crossing, flag: Vector) -> List<Vector> {
+  path = walk.steps.map(step => crossing.shoulders(step.web.walker))
+  var points = List<Vector>()
+  for i in 1..path.size {
+    if (path[i - 1].x < flag.x) != (path[i].x < flag.x) { points.extend(path[i - 1..=i]) }
+  }
+
+  points
+}
+
+test "however far a rope is let out, no report names a side that she never passed on" {
+  level = levels.all[each(0..levels.all.size)]
+  var plans = List<Rig>()
+  for feet in 76..=level.supply { plans.push(line(feet)) }
+  spare = level.rig_of(level.sample_rig).left
+  for rope in level.sample_rig {
+    for extra in 1..=spare { plans.push(let_out(level, rope.label(), rope.feet + extra)) }
+  }
+
+  for plan in plans {
+    walk = crossing.attempt(level, plan) else panic("there's a route")
+    detail = write(level, plan, walk).detail
+    for index, flag in level.flags {
+      points = points_astride(walk, flag)
+      expect points.any(it => it.y < flag.y) or not detail.contains("above flag {index + 1}")
+      expect points.any(it => it.y > flag.y) or not detail.contains("below flag {index + 1}")
+    }
+  }
 }
