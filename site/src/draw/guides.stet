@@ -29,7 +29,7 @@ pub fn draw_invitation(pen: Pen, level: Level, time: F64) {
 
 // The band that her hands will sweep. A flag whose middle is inside it gets touched.
 pub fn draw_reach(pen: Pen, walk: Crossing) {
-  path = walk.steps.map(step => crossing.shoulders(step.web.walker))
+  path = walk.shoulder_path()
   pen.line(path, white.css(opacity: 0.15), 2.0 * crossing.arm_feet)
   pen.dashes(path, white.css(opacity: 0.6), 1.6 * pen.pixel, 0.01, 1.1)
   for step in walk.steps.filter(step => step.hits_rock) {

@@ -20,6 +20,33 @@ pub fn Crossing.last_step(self) -> read Step { @steps[@verdict.last] }
 
 pub fn shoulders(feet: Vector) -> Vector { feet - Vector { y: shoulder_feet } }
 
+// The picture draws this with a straight line from each step to the next.
+pub fn Crossing.shoulder_path(self) -> List<Vector> {
+  @steps.map(step => shoulders(step.web.walker))
+}
+
+// Whether the path of her shoulders runs over a flag's middle. If it passes straight over or under
+// more than once, the nearest pass decides, and the earlier of two that are equally near.
+pub fn Crossing.passes_above(self, flag: Vector) -> Bool {
+  path = @shoulder_path()
+  var passes = List<F64>()
+  for i in 1..path.size {
+    if depth_of_pass(path[i - 1] - flag, path[i] - flag) is some(depth) { passes.push(depth) }
+  }
+
+  passes.min_by(depth => depth.abs()) is some(nearest) and nearest < 0.0
+}
+
+// How far straight under a flag a stride passes, where its ends are measured from the flag. It's
+// negative if the stride goes over, and none if it stays to one side.
+fn depth_of_pass(from: Vector, to: Vector) -> F64? {
+  if min(from.x, to.x) > 0.0 or max(from.x, to.x) < 0.0 { return none }
+
+  // A climb along the flag's cord counts where it comes nearest.
+  if from.x == to.x { return 0.0.clamp(min(from.y, to.y), max(from.y, to.y)) }
+  (from.y * to.x - to.y * from.x) / (to.x - from.x)
+}
+
 // Returns none if no rope leads across.
 pub fn attempt(level: Level, rig: Rig) -> Crossing? {
   legs = try route.shortest(rig)

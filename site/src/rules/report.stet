@@ -48,9 +48,7 @@ fn missed_flags(level: Level, walk: Crossing) -> Report {
   var misses = List<Text>()
   for index, flag in level.flags {
     if verdict.is_touched(walk.steps, index) { continue }
-    path = walk.steps.map(step => crossing.shoulders(step.web.walker))
-    nearest = path.min_by(point => point.distance_to(flag)) else panic("a crossing has steps")
-    side = if nearest.y < flag.y { "above" } else { "below" }
+    side = if walk.passes_above(flag) { "above" } else { "below" }
     misses.push("{side} flag {index + 1}")
   }
 
