@@ -68,3 +68,26 @@ test "the line falls, and then the picture returns to the moment of the overload
   wait(2s)
   expect color_at(tab, 90.0, 31.25).a == 255
 }
+
+// Sky Bridge's anchors are 72 ft apart, and 29 ft above the picture's bottom edge.
+test "a slack line sinks her, and her weight stays there while it's mended" {
+  tab = open_tab("/")
+  tab.set_frame_rate(4)
+  player.choose_level(tab, 6)
+  player.drag(tab, (24.0, 46.0), (96.0, 46.0))
+  for feet in [5, 5, 5, 5, 5, 5, 5, 1, 1, 1] { tab.click("Lengthen by {feet} ft") }
+  expect color_at(tab, 20.5, 74.5).a < 60
+  cross(tab)
+  expect dock(tab) == [
+    "She sank into the valley",
+    "She stood 29 ft along the rope from anchor A to anchor B. Every anchor held.",
+  ]
+  wait(2s)
+  alarm = color_at(tab, 20.5, 74.5)
+  expect alarm.a > 60 and alarm.r > 200 and alarm.g < 150
+  expect tab.is_visible("29 of 110 ft")
+  tab.click("Shorten A–B")
+  expect tab.count(css(".dock.ended")) == 0 and tab.value("Try her weight") == "29"
+  tab.type("Try her weight", "109")
+  expect tab.is_visible("109 of 109 ft")
+}

@@ -112,3 +112,20 @@ test "however far a rope is let out, no report names a side that she never passe
     }
   }
 }
+
+fn stood_on_line(feet: Int) -> Text {
+  "She stood {feet} ft along the rope from anchor A to anchor B. Every anchor held."
+}
+
+test "a line that drops out of the picture sinks her, whatever lies further on" {
+  (name, feet, along) =
+    each(("Sky Bridge", 110, 29), ("Sky Bridge", 142, 29), ("The Needle", 130, 37))
+  expect ending(level_named(name), line(feet))
+    == "She sank into the valley | {stood_on_line(along)}"
+}
+
+test "the spire stops her, unless she sinks before she comes to it" {
+  sky_bridge = level_named("Sky Bridge")
+  expect ending(sky_bridge, line(90)) == "She ran into the rock | {stood_on_line(40)}"
+  expect ending(sky_bridge, line(95)) == "She sank into the valley | {stood_on_line(35)}"
+}
