@@ -14,8 +14,11 @@ spec fn anchors_hold(limits: [Int], loads: [Int]) -> Bool {
   every anchor in 0..limits.size { loads[anchor] <= limits[anchor] }
 }
 
+// The picture's bottom edge is 75 ft from its top.
+spec fn is_below_picture(step: Step) -> Bool { step.web.walker.y > 75.0 }
+
 spec fn is_safe(limits: [Int], step: Step) -> Bool {
-  anchors_hold(limits, step.web.loads) and not step.hits_rock
+  anchors_hold(limits, step.web.loads) and not step.hits_rock and not is_below_picture(step)
 }
 
 // If several anchors are overloaded at once, the one that's furthest over its limit goes first.
@@ -55,7 +58,7 @@ pub fn is_touched(steps: [Step], flag: Int) -> Bool {
 pub fn judge(limits: [Int], flag_count: Size, steps: [Step]) -> Verdict {
   require steps.size > 0 and steps.all(step => step.web.loads.size == limits.size)
 
-  // She never walks on past an overloaded anchor or through rock.
+  // She never walks on past an overloaded anchor, through rock or from below the picture.
   claim result.last < steps.size
   claim every earlier in 0..result.last { is_safe(limits, steps[earlier]) }
 
