@@ -89,7 +89,7 @@ fn draw_ending(pen: Pen, time: F64) {
     :crossed =>
       endings.draw_burst(pen, walk.shown.walker + xy(3.5, -6.0), endings.confetti, 70, @ending_age)
     :overloaded(anchor) => endings.draw_alarm(pen, game.level.anchors[anchor].position, time)
-    :hit_rock => endings.draw_alarm(pen, walk.shown.walker, time)
+    :hit_rock | :sank => endings.draw_alarm(pen, walk.shown.walker, time)
     :missed_flags => {
       for index, flag in game.level.flags {
         if not walk.touched[index] { endings.draw_alarm(pen, flag, time) }

@@ -21,7 +21,7 @@ pub fn announce(outcome: Outcome) {
   tune: List<F64> = match outcome {
     :crossed => [523.0, 659.0, 784.0, 1047.0]
     :missed_flags => [330.0, 262.0]
-    :overloaded(_) | :hit_rock => [196.0, 139.0, 98.0]
+    :overloaded(_) | :hit_rock | :sank => [196.0, 139.0, 98.0]
   }
 
   for i, pitch in tune { play(pitch, 0.8, delay: F64(i) * 0.11) }

@@ -71,7 +71,7 @@ pub fn reset() { try_weight_at(0) }
 // After a mishap her weight stays where it happened, so the player can watch a repair take effect.
 pub fn return_to_rigging() {
   if @phase == :rigging and @forecast is not none { return }
-  try_weight_at(if @outcome is some(:overloaded(_) | :hit_rock) { @step } else { 0 })
+  try_weight_at(if @outcome is some(:overloaded(_) | :hit_rock | :sank) { @step } else { 0 })
 }
 
 task advance {

@@ -1,4 +1,4 @@
-import ./fixtures { ending, gap, high, line }
+import ./fixtures { ending, gap, high, line, step_at }
 import ./level { Rock }
 import ./vector { xy }
 
@@ -54,4 +54,34 @@ test "rock stops her" {
 test "so does rock at the height of her shoulders" {
   roof = Rock { outline: [xy(25.0, 37.0), xy(35.0, 37.0), xy(30.0, 20.0)] }
   expect ending(Level { ..gap(), rocks: [roof] }, line(100)).starts_with("She ran into the rock")
+}
+
+test "exactly on the picture's bottom edge is safe" {
+  steps = [74.0, 75.0, 75.001, 76.0].map(y => step_at(xy(30.0, y)))
+  expect verdict.judge(gap().limits(), 0, steps) == Verdict { outcome: :sank, last: 2 }
+}
+
+// The gap, with A and B this far above the picture's bottom edge.
+fn low_gap(feet: F64, limits: [Int] = [9000, 9000, 9000]) -> Level {
+  var level = gap(limits: limits)
+  for edit anchor in level.anchors { anchor.position.y += 75.0 - feet }
+  level
+}
+
+test "a ledge doesn't save her from the valley, as it does from rock" {
+  expect attempt(low_gap(2.5), line(100))?.verdict == Verdict { outcome: :sank, last: 3 }
+}
+
+// She hangs straight down from A for 32 ft, where the other 68 ft just reach B. So B first takes
+// a load at 33 ft.
+test "at one step, an overload comes before rock, and rock before the valley" {
+  shelf = Rock { outline: [xy(-5.0, 75.0), xy(5.0, 75.0), xy(0.0, 90.0)] }
+  (strong, weak) = (low_gap(32.5), low_gap(32.5, limits: [9000, 0, 9000]))
+  (level, outcome) = each<(Level, verdict.Outcome)>(
+    (Level { ..weak, rocks: [shelf] }, :overloaded(1)),
+    (weak, :overloaded(1)),
+    (Level { ..strong, rocks: [shelf] }, :hit_rock),
+    (strong, :sank),
+  )
+  expect attempt(level, line(100))?.verdict == Verdict { outcome, last: 33 }
 }

@@ -31,12 +31,14 @@ pub fn write(level: Level, rig: Rig, crossing: Crossing) -> Report {
       detail: "It took {pounds(step.web.loads[anchor])}, and holds "
         + "{pounds(level.anchors[anchor].limit)}. She stood {place(step.spot)}.",
     }
-    :hit_rock => Report {
-      title: "She ran into the rock",
-      detail: "She stood {place(step.spot)}. Every anchor held.",
-    }
+    :hit_rock => mishap("She ran into the rock", step.spot)
+    :sank => mishap("She sank into the valley", step.spot)
     :missed_flags => missed_flags(level, crossing)
   }
+}
+
+fn mishap(title: Str, spot: Spot) -> Report {
+  Report { title, detail: "She stood {place(spot)}. Every anchor held." }
 }
 
 fn praise(level: Level, used: Int) -> Text {

@@ -1,11 +1,12 @@
 // Decides how a crossing ends, from what's measured at each foot of it.
+import ./level
 import ./route { Spot }
 import ./web { Web }
 
 // The web as it settles with the walker at one spot, and the flags that she can reach from there.
 pub data Step { spot: Spot, web: Web, hits_rock: Bool, flags: List<Int> }
 
-pub type Outcome = crossed | overloaded(anchor: Size) | hit_rock | missed_flags
+pub type Outcome = crossed | overloaded(anchor: Size) | hit_rock | sank | missed_flags
 
 // `last` is the step at which the crossing ended.
 pub data Verdict { outcome: Outcome, last: Size }
@@ -75,7 +76,12 @@ pub fn judge(limits: [Int], flag_count: Size, steps: [Step]) -> Verdict {
   claim (result.outcome == :crossed) == (is_all_safe and is_all_touched)
   claim (result.outcome == :missed_flags) == (is_all_safe and not is_all_touched)
   claim if is_all_safe { result.last == steps.size - 1 }
+
+  // Rock and the valley are blamed only where she met them, and rock comes before the valley.
   claim if result.outcome == :hit_rock { steps[result.last].hits_rock }
+  claim if result.outcome == :sank {
+    is_below_picture(steps[result.last]) and not steps[result.last].hits_rock
+  }
 
   for index, step in steps {
     if overloaded_anchor(limits, step.web.loads) is some(anchor) {
@@ -83,6 +89,7 @@ pub fn judge(limits: [Int], flag_count: Size, steps: [Step]) -> Verdict {
     }
 
     if step.hits_rock { return Verdict { outcome: :hit_rock, last: index } }
+    if step.web.walker.y > level.height { return Verdict { outcome: :sank, last: index } }
   }
 
   last = steps.size - 1

@@ -20,7 +20,8 @@ pub view Help() {
           <b>"Check. "</b>"The pale band is her reach. Try her weight to see the pull on each rope."
         </li>
         <li>
-          <b>"Cross. "</b>"She has to touch every flag, clear the rock and overload no anchor."
+          <b>"Cross. "</b>
+          "She has to touch every flag, clear the rock, stay in the picture and overload no anchor."
         </li>
       </ol>
       <p>
