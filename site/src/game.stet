@@ -35,6 +35,9 @@ fn change(make_change: fn(edit Rig) fails Refusal) -> ignorable Bool {
 fn adopt(changed: Rig) {
   walk.return_to_rigging()
   @plan = changed
+
+  // If the new web won't settle, the panic comes here, and undoes the change before it's saved.
+  _ = walk.shown
   progress.save_ropes(@level, changed.ropes)
 }
 

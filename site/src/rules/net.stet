@@ -8,6 +8,8 @@ import ./vector { Vector }
 
 // A net is at rest once no free node has more than this many pounds left over.
 const tolerance = 0.005
+
+// A search for the rigs that are slowest to settle found none that takes 300 rounds.
 const max_rounds = 2000
 
 // A node whose ropes are all slack has no stiffness, so each gets a trace, in pounds per foot.
@@ -16,6 +18,9 @@ const least_stiffness = 0.01
 pub data Node { position: Vector, load: Vector = Vector {}, is_fixed: Bool = false }
 pub data Strand { from: Size, to: Size, length: F64 }
 pub data Net { nodes: List<Node> = [], strands: List<Strand> = [] }
+
+// The net was still out of balance after the last round.
+pub data Restless {}
 
 fn Net.reach(self, strand: Strand) -> Vector {
   @nodes[strand.to].position - @nodes[strand.from].position
@@ -46,12 +51,21 @@ fn Net.unbalanced_forces(self) -> List<Vector> {
   forces
 }
 
+// No free node has as much as a hundredth of a pound left over.
+pub spec fn is_balanced(net: Net) -> Bool {
+  every i, node in net.nodes { node.is_fixed or net.forces()[i].length() < 0.01 }
+}
+
 pub fn Net.settle(edit self) {
+  claim if succeeds { is_balanced(self) }
+
   for _ in 0..max_rounds {
     forces = @unbalanced_forces()
     if forces.all(force => force.length() <= tolerance) { return }
     @descend(@newton_step(forces))
   }
+
+  fail Restless {}
 }
 
 // How far each node would have to move to cancel the forces, if the net's stiffness didn't change.

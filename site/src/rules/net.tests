@@ -68,3 +68,8 @@ test "any tangle comes to rest, with the anchors holding all its weight" (
   knots = F64(net.nodes.size - 3)
   expect (forces[0] + forces[1]).distance_to(xy(0.5 * knots, 160.0 + 2.0 * knots)) < 0.1
 }
+
+test "a weight that falls forever isn't passed off as being at rest" {
+  var net = Net { ..hammock(), strands: [] }
+  expect net.settle() fails Restless {}
+}

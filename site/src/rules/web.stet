@@ -100,11 +100,16 @@ pub fn hang(
   // At an anchor she's standing on the rock, which holds her without any help.
   edit underfoot = hanging.net.nodes[walker]
   if not underfoot.is_fixed { underfoot.load += Vector { y: walker_pounds } + level.wind() }
-  hanging.net.settle()
+
+  // Every rope hangs from an anchor, so there is a resting place, and only a bug could miss it.
+  hanging.net.settle() catch _ { panic("the web didn't come to rest") }
   hanging.web(level, walker)
 }
 
 fn Hanging.web(self, level: Level, walker: Size) -> Web {
+  // No load is ever read from a net that's still out of balance.
+  proved require net.is_balanced(@net)
+
   var spans = List<Span>()
   for i, strand in @net.strands {
     (from, to) = (@position(strand.from), @position(strand.to))
