@@ -1,5 +1,7 @@
+import random
 import ./aim
 import ./crossing
+import ./statics { expect_balance }
 import ./web
 
 fn gets_across(level: Level, ropes: [Rope]) -> Bool {
@@ -52,15 +54,25 @@ fn play(level: Level, edit plan: rig.Rig, move: Move) {
   }
 }
 
-// Adds up the pulls that the page would show, without the solver's help.
-fn force_left_on_walker(level: Level, settled: web.Web) -> F64 {
-  var force = level.wind() + xy(0.0, 150.0)
-  for span in settled.spans {
-    if span.from == settled.walker { force += (span.to - span.from).direction() * span.pull }
-    if span.to == settled.walker { force += (span.from - span.to).direction() * span.pull }
+// Checks every web that the page can show of a rig: each step, between steps, and after a fall.
+fn expect_balance_throughout(level: Level, plan: rig.Rig) {
+  expect_balance(level, plan, web.hang(level, plan), none)
+  walk = crossing.attempt(level, plan) else return
+  for step in walk.steps {
+    expect_balance(level, plan, step.web, step.spot.stance(plan))
   }
 
-  force.length()
+  for i in 1..=walk.verdict.last {
+    stance = walk.steps[i].spot.stance(plan, short_by: [0.06, 0.5, 0.94][i % 3])
+    in_stride = web.hang(level, plan, stance: stance, near: walk.steps[i - 1].web)
+    expect_balance(level, plan, in_stride, stance)
+  }
+
+  if walk.verdict.outcome is :overloaded(torn) {
+    stance = walk.last_step().spot.stance(plan)
+    wreck = web.hang(level, plan, stance: stance, near: walk.last_step().web, torn: torn)
+    expect_balance(level, plan, wreck, stance, torn: torn)
+  }
 }
 
 test "whatever the player builds, the ropes hold her in balance" (number: u8, moves: List<Move>) {
@@ -71,8 +83,38 @@ test "whatever the player builds, the ropes hold her in balance" (number: u8, mo
   }
 
   expect level.rig_of(plan.ropes) == plan
-  walk = crossing.attempt(level, plan) else return
-  for step in walk.steps.filter(step => step.spot.point() is none) {
-    expect force_left_on_walker(level, step.web) < 0.01
+  expect_balance_throughout(level, plan)
+}
+
+// No knot can be tied on the first level, which has only two anchors.
+test "a web of twelve knots hangs in balance" {
+  index = each(1..all.size)
+  level = Level { ..all[index], supply: 1000 }
+  var plan = level.rig_of(level.sample_rig), dice = random.new(index)
+  while plan.knots().size < 12 {
+    play(level, edit plan, :tie(u8(dice.below(256)), u8(dice.below(256)))) catch _ { continue }
   }
+
+  expect_balance_throughout(level, plan)
+}
+
+// A search found this one, which takes 219 rounds. Its loose ends have a long way to swing.
+test "a rig that's slow to settle still comes to rest" {
+  (three, four, six) = (Point.knot(3), Point.knot(4), Point.knot(6))
+  plan = gale().rig_of([
+    rope(one, b, 36),
+    rope(c, two, 15),
+    rope(six, one, 14),
+    rope(six, two, 45),
+    rope(four, c, 16),
+    rope(three, b, 11),
+  ])
+  expect plan.ropes.size == 6
+  expect_balance_throughout(gale(), plan)
+}
+
+test "so does one with every rope hauled in to a foot" {
+  level = all[each(0..all.size)]
+  plan = level.rig_of(level.sample_rig.map(it => Rope { ..it, feet: 1 }))
+  expect_balance_throughout(level, plan)
 }

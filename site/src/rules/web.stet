@@ -31,6 +31,11 @@ pub fn Web.pull_on(self, rope: Size) -> F64 {
 // The force on a knot, which is also the way that loose rope hangs.
 pub fn knot_load(level: Level) -> Vector { Vector { y: knot_pounds } + level.wind() * knot_windage }
 
+// The pull that the page shows for a span is never negative, and is zero if the span is slack.
+spec fn only_pulls(span: Span) -> Bool {
+  span.pull >= 0.0 and if span.from.distance_to(span.to) <= span.length { span.pull == 0.0 }
+}
+
 // A net that's being built from a rig, with the node of each point and the rope of each strand.
 type Hanging { net: Net = Net {}, nodes: Map<Point, Size> = Map(), ropes: List<Size> = [] }
 
@@ -69,6 +74,9 @@ pub fn hang(
   near: Web? = none,
   torn: Size? = none,
 ) -> Web {
+  claim every span in result.spans { only_pulls(span) }
+  claim result.loads.size == level.anchors.size
+
   var hanging = Hanging {}
   for index, anchor in level.anchors {
     node = hanging.add_node(Node { position: anchor.position, is_fixed: true })
