@@ -143,11 +143,20 @@ fn Rig.unused_knot(self) -> Point? {
   none
 }
 
+spec fn are_tied_alike(ropes: [Rope], others: [Rope]) -> Bool {
+  ropes.size == others.size
+    and every i, rope in ropes { rope.from == others[i].from and rope.to == others[i].to }
+}
+
 pub fn Rig.resize(edit self, index: Size, feet: Int) {
   require index < @ropes.size
   claim @supply == old @supply
   claim succeeds == (1 <= feet <= old @ropes[index].feet + old @left)
   claim if fails { identical(self, old self) } else { @ropes[index].feet == feet }
+
+  // Nothing is retied, and every other rope keeps its length.
+  claim are_tied_alike(@ropes, old @ropes)
+  claim every other, rope in old @ropes { other == index or @ropes[other] == rope }
 
   if feet < 1 { fail Refusal.too_short }
   extra = feet - @ropes[index].feet
@@ -156,9 +165,15 @@ pub fn Rig.resize(edit self, index: Size, feet: Int) {
   @left -= extra
 }
 
-// The two sides of a knotted rope are neighbors in the list. This finds the first of them.
+// The two sides of a knotted rope are neighbors in the list.
+spec fn runs_through(ropes: [Rope], index: Int, knot: Point) -> Bool {
+  0 <= index < ropes.size - 1 and ropes[index].to == knot and ropes[index + 1].from == knot
+}
+
+// Finds the first side of the rope that a knot is in.
 pub fn Rig.rope_through(self, knot: Point) -> Size? {
-  claim if result is some(index) { index + 1 < @ropes.size }
+  claim if result is some(index) { runs_through(@ropes, index, knot) }
+  claim every earlier in 0..(result else @ropes.size) { not runs_through(@ropes, earlier, knot) }
 
   for index in 1..@ropes.size {
     if @ropes[index - 1].to == knot and @ropes[index].from == knot { return index - 1 }
@@ -170,7 +185,20 @@ pub fn Rig.rope_through(self, knot: Point) -> Size? {
 // Moves a knot along its rope, by passing feet from one side of it to the other.
 pub fn Rig.slide(edit self, knot: Point, feet: Int) {
   claim @supply == old @supply and @left == old @left
-  claim if fails { identical(self, old self) }
+  claim if fails or old @rope_through(knot) is none { identical(self, old self) }
+  claim are_tied_alike(@ropes, old @ropes)
+
+  // It moves by just that much if each side keeps a foot, and every other rope keeps its length.
+  claim if old @rope_through(knot) is some(first) {
+    succeeds == (-(old @ropes[first].feet) < feet < old @ropes[first + 1].feet)
+  }
+
+  claim if succeeds and old @rope_through(knot) is some(first) {
+    every i, rope in old @ropes {
+      @ropes[i].feet - rope.feet
+        == if i == first { feet } else if i == first + 1 { -feet } else { 0 }
+    }
+  }
 
   index = @rope_through(knot) else return
   (before, after) = (@ropes[index].feet + feet, @ropes[index + 1].feet - feet)

@@ -47,6 +47,9 @@ test "a knot slides until one side is a foot long" {
   rig.slide(:knot(1), -29)
   expect cut_list(rig) == ["A–1 1", "1–B 79", "C–1 25"]
   expect rig.slide(:knot(1), -1) fails Refusal.too_short
+  rig.slide(:knot(1), 78)
+  expect cut_list(rig) == ["A–1 79", "1–B 1", "C–1 25"]
+  expect rig.slide(:knot(1), 1) fails Refusal.too_short
 }
 
 test "removing a rope unties the knot that it made" {
