@@ -1,6 +1,7 @@
 // A rig is the player's plan: which ropes have been cut from the supply, and what they're tied to.
 // It knows nothing of where things hang.
 import json { Json }
+import ./tying { are_joined, has_knots_for, is_end_for, is_real, is_unused, knotted, tied }
 
 // The time that a web takes to settle grows with the cube of its knots.
 pub const max_knots = 12
@@ -104,6 +105,33 @@ pub fn Rig.tie(edit self, from: Hold, to: Hold, feet: Feet) {
   claim @supply == old @supply
   claim if fails { identical(self, old self) } else { @left == old @left - feet }
 
+  // A tie between real holds is refused for just three reasons, and the one that's given is true.
+  spec before = old @ropes
+  spec are_real = is_real(before, from) and is_real(before, to)
+  spec is_joined = are_joined(before, from, to)
+  spec has_knots = has_knots_for(before, from, to)
+  claim if are_real {
+    succeeds == (not is_joined and has_knots and feet <= old @left)
+  }
+
+  claim if are_real and fails reason {
+    match reason {
+      :already_joined => is_joined
+      :too_many_knots => not has_knots
+      :short_of_rope(lack) => lack > 0 and lack == feet - old @left
+      :too_short => false
+    }
+  }
+
+  // The new rope runs between the holds, and the others change only by being knotted there.
+  claim if succeeds {
+    @ropes.last() is some(added)
+      and added.feet == feet
+      and is_end_for(before, from, added.from)
+      and is_end_for(before, to, added.to)
+      and @ropes == tied(before, from, to, added)
+  }
+
   // A knot in one rope moves each later rope down the list.
   far_hold: Hold = match (from, to) {
     (:along(first, _), :along(second, _)) if first == second => fail Refusal.already_joined
@@ -121,6 +149,13 @@ pub fn Rig.tie(edit self, from: Hold, to: Hold, feet: Feet) {
 // A knot divides its rope in two, so that the length on each side of it can be adjusted.
 fn Rig.point_for(edit self, hold: Hold) -> Point {
   claim @supply == old @supply and @left == old @left
+  claim succeeds
+    == (hold is :at(_)
+      or (is_real(old @ropes, hold)
+        and any number in 1..=12 { is_unused(old @ropes, :knot(number)) }))
+  claim if succeeds {
+    is_end_for(old @ropes, hold, result) and @ropes == knotted(old @ropes, hold, result)
+  }
 
   match hold {
     :at(point) => point
