@@ -47,6 +47,13 @@ pub type Refusal = short_of_rope(by: Int) | too_short | already_joined | too_man
 pub type Rig { pub readonly supply: Size, pub readonly ropes: List<Rope>, pub readonly left: Size }
   // The cut lengths and the rope that's left always total the supply.
   claim @ropes.sum(rope => rope.feet) + @left == @supply
+  // No rope joins a point to itself, and no two ropes join the same two points.
+  claim every rope in @ropes { rope.from != rope.to }
+  claim every i, rope in @ropes {
+    every j, other in @ropes {
+      i == j or not (other.touches(rope.from) and other.touches(rope.to))
+    }
+  }
 
 pub fn Rig.new(supply: Size) -> Rig {
   claim result.supply == supply and result.ropes.is_empty()

@@ -79,3 +79,67 @@ test "a rope that's left hanging from nothing goes back in the supply" {
   rig.remove(rig.ropes.find_where(rope => rope.to == finish) else panic("B has a rope"))
   expect rig == Rig(120)
 }
+
+// The ropes that some chain joins to an anchor, found by spreading out from the anchors.
+fn still_hanging(ropes: [Rope]) -> List<Rope> {
+  var held = Set.of([start, finish, high])
+  for _ in ropes {
+    for rope in ropes {
+      if held.has(rope.from) { held.add(rope.to) }
+      if held.has(rope.to) { held.add(rope.from) }
+    }
+  }
+
+  ropes.filter(rope => held.has(rope.from))
+}
+
+// A knot comes out if it has only its own rope's two sides, unless that would double a rope.
+fn untied(ropes: [Rope], knot: Point) -> List<Rope> {
+  [first, second] = ropes.filter(rope => rope.touches(knot)) else return ropes
+  index = ropes.find(first) else panic("it came from there")
+  is_one_rope = ropes[index + 1] == second and first.to == knot and second.from == knot
+  is_doubled = ropes.any(rope => rope.touches(first.from) and rope.touches(second.to))
+  if knot is :anchor(_) or not is_one_rope or is_doubled { return ropes }
+  whole = Rope { from: first.from, to: second.to, feet: first.feet + second.feet }
+  ropes[..index] + [whole] + ropes[index + 2..]
+}
+
+test "taking a web down, in any order, agrees with a plain model" (
+  ties: [(u8, u8); 6],
+  order: [u8; 21],
+) {
+  var rig = lifted_line(supply: 500)
+  for (from, to) in ties {
+    holds = ([start, finish, high] + rig.knots()).map(point => Hold.at(point))
+      + List.filled_by(rig.ropes.size, i => Hold.along(i, rig.ropes[i].feet / 3))
+    rig.tie(holds[Int(from) % holds.size], holds[Int(to) % holds.size], 20) catch _ { continue }
+  }
+
+  for choice in order {
+    if rig.ropes.is_empty() { break }
+    index = Int(choice) % rig.ropes.size
+    var others = copy rig.ropes
+    removed = others.remove(index)
+    rig.remove(index)
+    expect rig.ropes == untied(untied(still_hanging(others), removed.from), removed.to)
+  }
+
+  expect rig == Rig(500)
+}
+
+test "a knot stays if untying it would put two ropes between the same points" {
+  var rig = lifted_line(supply: 200)
+  rig.tie(:at(start), :at(finish), 70)
+  rig.remove(2)
+  expect cut_list(rig) == ["A–1 30", "1–B 50", "A–B 70"]
+}
+
+test "two ropes that meet at an anchor aren't joined into one" {
+  var rig = Rig(200)
+  for (from, to) in [(start, high), (high, finish), (high, Point.knot(1))] {
+    rig.add(Rope { from, to, feet: 40 })
+  }
+
+  rig.remove(2)
+  expect cut_list(rig) == ["A–C 40", "C–B 40"]
+}
