@@ -49,6 +49,14 @@ fn depth_of_pass(from: Vector, to: Vector) -> F64? {
 
 // Returns none if no rope leads across.
 pub fn attempt(level: Level, rig: Rig) -> Crossing? {
+  claim (result is none) == (route.shortest(rig) is none)
+
+  // Every spot on her route is judged, in order, against the level's own limits and all its flags.
+  claim if result is some(walk) and route.shortest(rig) is some(way) {
+    walk.steps.map(step => step.spot) == route.spots(way)
+      and walk.verdict == verdict.judge(level.limits(), level.flags.size, walk.steps)
+  }
+
   legs = try route.shortest(rig)
   var steps = List<Step>(), settled = web.hang(level, rig)
   for spot in route.spots(legs) {

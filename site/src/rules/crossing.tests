@@ -30,6 +30,15 @@ test "a rope that's too tight fails before she steps on, at the anchor that's fu
     == "Anchor B was overloaded | It took 678 lb, and holds 500 lb. She stood at anchor A."
 }
 
+test "of two anchors that are equally far over, the earlier letter is named" {
+  expect ending(gap(limits: [600, 600, 0]), line(59))
+    == "Anchor A was overloaded | It took 678 lb, and holds 600 lb. She stood at anchor A."
+}
+
+test "furthest over goes by pounds, and not by the load or by its share of the limit" {
+  expect verdict.overloaded_anchor([10, 200, 900], [40, 250, 920]) == 1
+}
+
 test "an anchor that's off her route can be overloaded" {
   var plan = line(100)
   plan.tie(:at(high), :along(0, 50), 45)

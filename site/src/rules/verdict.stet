@@ -22,15 +22,20 @@ spec fn is_safe(limits: [Int], step: Step) -> Bool {
   anchors_hold(limits, step.web.loads) and not step.hits_rock and not is_below_picture(step)
 }
 
-// If several anchors are overloaded at once, the one that's furthest over its limit goes first.
+// If several anchors are overloaded at once, the one that's most pounds over its limit goes first,
+// or the earlier of two that are equally far over.
+spec fn goes_first(limits: [Int], loads: [Int], anchor: Size) -> Bool {
+  if anchor >= limits.size { return false }
+  excess = loads[anchor] - limits[anchor]
+  excess > 0
+    and (every other in 0..limits.size { loads[other] - limits[other] <= excess })
+    and (every earlier in 0..anchor { loads[earlier] - limits[earlier] < excess })
+}
+
 pub fn overloaded_anchor(limits: [Int], loads: [Int]) -> Size? {
   require loads.size == limits.size
   claim (result is none) == anchors_hold(limits, loads)
-  claim if result is some(worst) {
-    worst < limits.size and loads[worst] > limits[worst] and every other in 0..limits.size {
-      loads[other] - limits[other] <= loads[worst] - limits[worst]
-    }
-  }
+  claim if result is some(worst) { goes_first(limits, loads, worst) }
 
   var worst: Size? = none, excess = 0
   for anchor, limit in limits {
@@ -40,6 +45,8 @@ pub fn overloaded_anchor(limits: [Int], loads: [Int]) -> Size? {
       some(found) => found < anchor and 0 < excess and excess == loads[found] - limits[found]
       none => excess == 0
     }
+
+    invariant every earlier in 0..(worst else 0) { loads[earlier] - limits[earlier] < excess }
 
     if loads[anchor] - limit > excess {
       worst = anchor
@@ -68,6 +75,10 @@ pub fn judge(limits: [Int], flag_count: Size, steps: [Step]) -> Verdict {
     :overloaded(anchor) =>
       anchor < limits.size and steps[result.last].web.loads[anchor] > limits[anchor]
     else => anchors_hold(limits, steps[result.last].web.loads)
+  }
+
+  claim if result.outcome is :overloaded(anchor) {
+    goes_first(limits, steps[result.last].web.loads, anchor)
   }
 
   // She gets across exactly when every step is safe and every flag is touched.
