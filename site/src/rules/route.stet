@@ -8,10 +8,30 @@ pub data Leg { rope: Size, way: Rope }
 
 fn length(legs: [Leg]) -> Int { legs.sum(leg => leg.way.feet) }
 
-// Returns none if there's no way across. This is Dijkstra's search.
+spec fn end_of(legs: [Leg]) -> Point { legs.last()?.way.to else start }
+
+// A leg is the whole of one of the rig's ropes, in either direction, and leads to a knot or to B.
+spec fn is_walkable(rig: Rig, leg: Leg) -> Bool {
+  backward = Rope { ..leg.way, from: leg.way.to, to: leg.way.from }
+  rig.ropes.get(leg.rope) is some(rope)
+    and (rope == leg.way or rope == backward)
+    and (leg.way.to is :knot(_) or leg.way.to == finish)
+}
+
+// The first leg starts at A, and each other one where the last ended.
+spec fn is_walk(rig: Rig, legs: [Leg]) -> Bool {
+  every i, leg in legs { is_walkable(rig, leg) and leg.way.from == end_of(legs[..i]) }
+}
+
+// Returns none if there's no way across. This is Dijkstra's search. Of equally short ways, it takes
+// the one that it found last, which comes to the rule in README.md.
 pub fn shortest(rig: Rig) -> List<Leg>? {
+  claim if result is some(way) { is_walk(rig, way) and end_of(way) == finish }
+
   var open: List<List<Leg>> = [[]], reached = Set<Point>()
   while open.pop() is some(legs) {
+    invariant every way in open { is_walk(rig, way) }
+
     here = legs.last()?.way.to else start
     if here == finish { return legs }
     if reached.has(here) { continue }
@@ -34,6 +54,8 @@ pub data Spot { leg: Leg, along: Int, walked: Int }
 
 // Every whole foot of the route, with both of its ends.
 pub fn spots(legs: [Leg]) -> List<Spot> {
+  claim if not legs.is_empty() { result.size == legs.sum(leg => leg.way.feet) + 1 }
+
   var found = List<Spot>()
   for leg in legs {
     for along in (if found.is_empty() { 0 } else { 1 })..=leg.way.feet {

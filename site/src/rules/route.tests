@@ -1,3 +1,4 @@
+import random
 import ./fixtures { high, line }
 
 fn labels(plan: Rig) -> List<Text>? { shortest(plan).map(legs => legs.map(leg => leg.way.label())) }
@@ -55,4 +56,83 @@ test "the search agrees with trying every way" (ropes: [(u8, u8, u8); 9]) {
   }
 
   expect shortest(plan).map(legs => length(legs)) == fewest_feet(plan.ropes, [high, start])
+}
+
+// Ties two separate ways from A to B, with ropes of these lengths, and says which of them she
+// takes.
+fn way_taken(first: [rig.Feet], second: [rig.Feet]) -> Text {
+  var plan = Rig(1000), knots = 0
+  for lengths in [first, second] {
+    var from = start
+    for i, feet in lengths {
+      knots += 1
+      to: Point = if i == lengths.size - 1 { finish } else { :knot(knots) }
+      plan.add(Rope { from, to, feet })
+      from = to
+    }
+  }
+
+  legs = shortest(plan) else panic("there's a route")
+  if legs[0].rope == 0 { "first" } else { "second" }
+}
+
+test way_taken {
+  [80], [30, 50]             => "second"
+  [30, 50], [80]             => "first"
+  [50, 30], [30, 50]         => "first"
+  [30, 50], [50, 30]         => "second"
+  [20, 30, 30], [30, 20, 30] => "first"
+  [30, 20, 30], [20, 30, 30] => "second"
+  [40, 40], [40, 40]         => "first"
+  [30, 20, 30], [30, 20, 30] => "second"
+}
+
+// README.md's rule, for two ways to the same point.
+fn is_preferred(way: [Leg], other: [Leg]) -> Bool {
+  (feet, other_feet) = (way.sum(leg => leg.way.feet), other.sum(leg => leg.way.feet))
+  if feet != other_feet { return feet < other_feet }
+  for back in 1..=way.size {
+    (mine, theirs) = (way[way.size - back], other[other.size - back])
+    is_odd = back % 2 == 1
+    if mine.way.feet != theirs.way.feet { return (mine.way.feet < theirs.way.feet) == is_odd }
+    if mine.way.from == theirs.way.from { return (mine.rope > theirs.rope) == is_odd }
+  }
+
+  panic("two ways from A fork somewhere")
+}
+
+// Chooses the way to each point afresh, from the ways to its neighbors, until none could change.
+fn plain_route(ropes: [Rope]) -> List<Leg>? {
+  var best = Map<Point, List<Leg>>()
+  for _ in 0..=ropes.size {
+    var next = Map<Point, List<Leg>>()
+    next[start] = []
+    for index, rope in ropes {
+      for way in [rope, Rope { ..rope, from: rope.to, to: rope.from }] {
+        if way.to == high { continue }
+        lead = best.get(way.from) else continue
+        legs = lead + [Leg { rope: index, way }]
+        if next.get(way.to) is some(rival) and is_preferred(rival, legs) { continue }
+        next[way.to] = legs
+      }
+    }
+
+    best = next
+  }
+
+  best.get(finish)
+}
+
+// The ropes have few lengths and join points that are near in the list, so ways often tie.
+test "of equally short ways, she takes the one that README.md says" (seed: u32) {
+  points = [start, :knot(1), :knot(2), :knot(3), high, :knot(4), :knot(5), :knot(6), finish]
+  var plan = Rig(1000), dice = random.new(seed)
+  for _ in 0..30 {
+    near = dice.below(points.size - 1)
+    var ends = [points[near], points[min(near + 1 + dice.below(4), points.size - 1)]]
+    dice.shuffle(edit ends)
+    rope = Rope { from: ends[0], to: ends[1], feet: 1 + dice.below(2) }
+    plan.add(rope) catch :already_joined { continue }
+    expect shortest(plan) == plain_route(plan.ropes)
+  }
 }
