@@ -1,5 +1,8 @@
 // Works out a whole crossing, a foot at a time. The page only plays it back.
 import ./level { Level }
+import ./passing {
+  goes_over, goes_past, goes_under, is_in_range, meets_cord, went_over, went_under,
+}
 import ./rig { Rig }
 import ./route { Spot }
 import ./vector { Vector }
@@ -28,9 +31,21 @@ pub fn Crossing.shoulder_path(self) -> List<Vector> {
 // Whether the path of her shoulders runs over a flag's middle. If it passes straight over or under
 // more than once, the nearest pass decides, and the earlier of two that are equally near.
 pub fn Crossing.passes_above(self, flag: Vector) -> Bool {
+  claim if goes_past(@shoulder_path(), flag) {
+    if result { went_over(@shoulder_path(), flag) } else { went_under(@shoulder_path(), flag) }
+  }
+
   path = @shoulder_path()
   var passes = List<F64>()
   for i in 1..path.size {
+    // She can't get to the flag's right without a pass.
+    invariant if goes_past(path, flag) and passes.is_empty() { (path[i - 1] - flag).x < 0.0 }
+    invariant if goes_past(path, flag) {
+      every depth in passes {
+        if depth < 0.0 { went_over(path, flag) } else { went_under(path, flag) }
+      }
+    }
+
     if depth_of_pass(path[i - 1] - flag, path[i] - flag) is some(depth) { passes.push(depth) }
   }
 
@@ -40,11 +55,19 @@ pub fn Crossing.passes_above(self, flag: Vector) -> Bool {
 // How far straight under a flag a stride passes, where its ends are measured from the flag. It's
 // negative if the stride goes over, and none if it stays to one side.
 fn depth_of_pass(from: Vector, to: Vector) -> F64? {
+  claim if is_in_range(from) and is_in_range(to) {
+    match result {
+      some(depth) => if depth < 0.0 { goes_over(from, to) } else { goes_under(from, to) }
+      none => not meets_cord(from, to)
+    }
+  }
+
   if min(from.x, to.x) > 0.0 or max(from.x, to.x) < 0.0 { return none }
 
-  // A climb along the flag's cord counts where it comes nearest.
-  if from.x == to.x { return 0.0.clamp(min(from.y, to.y), max(from.y, to.y)) }
-  (from.y * to.x - to.y * from.x) / (to.x - from.x)
+  // The depth is kept between the stride's ends. So rounding can't carry it to a side that she
+  // wasn't on, and a climb along the flag's cord counts where it comes nearest.
+  depth = if from.x == to.x { 0.0 } else { (from.y * to.x - to.y * from.x) / (to.x - from.x) }
+  depth.clamp(min(from.y, to.y), max(from.y, to.y))
 }
 
 // Returns none if no rope leads across.

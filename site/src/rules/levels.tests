@@ -32,6 +32,13 @@ test "after the first level, no single line will do" {
   for feet in 1..=level.supply { expect not gets_across(level, [rope(a, b, feet)]) }
 }
 
+// The proof of the side that's named for a missed flag relies on this.
+test "every flag hangs to the right of A and the left of B" {
+  level = all[each(0..all.size)]
+  (left, right) = (level.anchors[0].position.x, level.anchors[1].position.x)
+  expect level.flags.all(flag => left < flag.x < right)
+}
+
 test "ropes that don't suit a level give an empty rig" {
   unfit =
     each(rope(a, c, 9), rope(a, :knot(13), 9), rope(a, a, 9), rope(a, b, 101), rope(one, two, 9))
@@ -58,6 +65,8 @@ fn play(level: Level, edit plan: rig.Rig, move: Move) {
 fn expect_balance_throughout(level: Level, plan: rig.Rig) {
   expect_balance(level, plan, web.hang(level, plan), none)
   walk = crossing.attempt(level, plan) else return
+  expect walk.steps.first()?.web.walker == level.anchors[0].position
+  expect walk.steps.last()?.web.walker == level.anchors[1].position
   for step in walk.steps {
     expect_balance(level, plan, step.web, step.spot.stance(plan))
   }

@@ -1,6 +1,7 @@
 // Puts the end of a crossing into words.
 import ./crossing { Crossing }
 import ./level { Level }
+import ./passing { goes_past, went_over, went_under }
 import ./rig { Point, Refusal, Rig }
 import ./route { Spot }
 import ./verdict
@@ -48,16 +49,29 @@ fn praise(level: Level, used: Int) -> Text {
 
 fn missed_flags(level: Level, walk: Crossing) -> Report {
   var misses = List<Text>()
-  for index, flag in level.flags {
-    if verdict.is_touched(walk.steps, index) { continue }
-    side = if walk.passes_above(flag) { "above" } else { "below" }
-    misses.push("{side} flag {index + 1}")
+  for index in 0..level.flags.size {
+    if not verdict.is_touched(walk.steps, index) { misses.push(miss(level, walk, index)) }
   }
 
   Report {
     title: "She missed {misses.size.with_noun("flag", "flags")}",
     detail: "Every anchor held and she reached B, but she passed {misses.join(" and ")}.",
   }
+}
+
+fn miss(level: Level, walk: Crossing, index: Size) -> Text {
+  require index < level.flags.size
+
+  // It never names a side of the flag that she didn't pass on.
+  spec path = walk.shoulder_path()
+  spec flag = level.flags[index]
+  claim if goes_past(path, flag) {
+    (result == "above flag {index + 1}" and went_over(path, flag))
+      or (result == "below flag {index + 1}" and went_under(path, flag))
+  }
+
+  side = if walk.passes_above(level.flags[index]) { "above" } else { "below" }
+  "{side} flag {index + 1}"
 }
 
 pub fn refusal(reason: Refusal) -> Text {

@@ -82,6 +82,11 @@ test "a path that doesn't run over the flag's middle is below it" {
   expect side_named([xy(-9.0, -5.0), xy(-1.0, -5.0)]) == "below"
 }
 
+// The prover found this stride, which is so narrow that its depth rounds to zero.
+test "rounding doesn't put a stride that's all above the flag below it" {
+  expect side_named([xy(0.0, -0.39), xy(5e-324, -8.31)]) == "above"
+}
+
 // The ends of each stride that takes her shoulders from one side of a flag to the other.
 fn points_astride(walk: Crossing, flag: Vector) -> List<Vector> {
   path = walk.steps.map(step => crossing.shoulders(step.web.walker))
