@@ -91,3 +91,35 @@ test "a slack line sinks her, and her weight stays there while it's mended" {
   tab.type("Try her weight", "109")
   expect tab.is_visible("109 of 109 ft")
 }
+
+// With C's rope let out, A takes all of her weight, and the line's pull toward B as well.
+test "an overload at a knot stops her there, and names the knot" {
+  tab = player.open_sample(2)
+  for _ in 0..3 { tab.click("Lengthen C–1") }
+  cross(tab)
+  expect dock(tab)
+    == ["Anchor A was overloaded", "It took 162 lb, and holds 160 lb. She stood at knot 1."]
+  expect tab.is_visible("5 of 77 ft") and anchors(tab)[0] == "A 162 lb 160 lb"
+}
+
+// At 40 ft along 90, she's 29.7 ft right of A and 26.9 ft below it, which is just inside the spire.
+test "rock stops her, and her weight stays there while the rig is mended" {
+  tab = open_tab("/")
+  tab.set_frame_rate(4)
+  player.choose_level(tab, 6)
+  player.drag(tab, (24.0, 46.0), (96.0, 46.0))
+  for feet in [5, 5, 5, 1, 1, 1] { tab.click("Lengthen by {feet} ft") }
+  wait(2s)
+  expect color_at(tab, 56.0, 74.5).a < 60
+  cross(tab)
+  expect dock(tab) == [
+    "She ran into the rock",
+    "She stood 40 ft along the rope from anchor A to anchor B. Every anchor held.",
+  ]
+  wait(2s)
+  alarm = color_at(tab, 56.0, 74.5)
+  expect alarm.a > 60 and alarm.r > 200 and alarm.g < 150
+  expect tab.is_visible("40 of 90 ft") and tab.count(css(".crossed, .starred")) == 0
+  tab.click("Shorten A–B")
+  expect tab.count(css(".dock.ended")) == 0 and tab.value("Try her weight") == "40"
+}

@@ -45,6 +45,34 @@ test "an anchor that's off her route can be overloaded" {
   expect ending(gap(limits: [9000, 9000, 100]), plan).starts_with("Anchor C was overloaded")
 }
 
+// The knot hangs 49.4 ft from A. So A helps to hold her until she's on it, and then C takes all of
+// her 150 lb and the knot's 2.
+test "the report says when she stood at a knot" {
+  var plan = line(100)
+  plan.tie(:at(high), :along(0, 50), 59)
+  expect ending(gap(limits: [9000, 9000, 151]), plan)
+    == "Anchor C was overloaded | It took 152 lb, and holds 151 lb. She stood at knot 1."
+}
+
+// She hangs straight down from A, and C's ropes are slack. She comes to knot 2 before knot 1.
+test "feet are counted from the last knot, whichever way the line was drawn" {
+  var plan = Rig(400)
+  is_forward = each(true, false)
+  (from, to) = if is_forward { (rig.start, rig.finish) } else { (rig.finish, rig.start) }
+  plan.tie(:at(from), :at(to), 100)
+  plan.tie(:at(high), if is_forward { :along(0, 10) } else { :along(0, 90) }, 90)
+  plan.tie(:at(high), if is_forward { :along(0, 4) } else { :along(1, 6) }, 90)
+  (depth, place) = each(
+    (2.5, "3 ft along the rope from anchor A to knot 2"),
+    (3.5, "at knot 2"),
+    (4.5, "1 ft along the rope from knot 2 to knot 1"),
+    (9.5, "at knot 1"),
+    (11.5, "2 ft along the rope from knot 1 to anchor B"),
+  )
+  expect ending(low_gap(depth), plan)
+    == "She sank into the valley | She stood {place}. Every anchor held."
+}
+
 // At the lowest, her feet are 40.15 ft down and her shoulders 35.65.
 test "she touches only the flags within an arm's length" {
   flags = [33.0, 33.3, 38.0, 38.3].map(y => xy(30.0, y))
