@@ -22,3 +22,16 @@ test "feet are counted from the rope's end, and not from the walker" {
   stance = web.Stance { rope: 0, feet: 50.0 }
   expect pointed_at(line(100), 45.0, 20.0, stance: stance) == "75 ft along A–B"
 }
+
+// The claims on tying say which ties are accepted only for holds like these.
+test "every anchor, knot and whole foot between a rope's ends is offered, once" {
+  var plan = line(70)
+  plan.tie(:at(fixtures.high), :along(0, 30), 25)
+  stance = each<web.Stance?>(none, web.Stance { rope: 1, feet: 12.0 })
+  var holds: List<Hold> = [:at(rig.start), :at(rig.finish), :at(fixtures.high), :at(:knot(1))]
+  for rope, length in [30, 40, 25] {
+    for feet in 1..length { holds.push(:along(rope, feet)) }
+  }
+
+  expect grips(gap(), web.hang(gap(), plan, stance: stance)).map(grip => grip.hold) == holds
+}

@@ -81,6 +81,20 @@ test "she touches only the flags within an arm's length" {
       + "but she passed below flag 1 and above flag 4."
 }
 
+test "a flag that's exactly an arm's length from her shoulders is touched" {
+  step = step_at(xy(30.0, 4.5))
+  level = Level { ..gap(), flags: [xy(27.49, 0.0), xy(31.5, -2.0), xy(30.0, 2.51)] }
+  expect measure(level, step.spot, step.web).flags == [1]
+}
+
+test "rock is harmless within 8 ft of A or B, and not beside any other anchor" {
+  solid = Rock { outline: [xy(-99.0, -99.0), xy(99.0, -99.0), xy(99.0, 99.0), xy(-99.0, 99.0)] }
+  level = Level { ..gap(), rocks: [solid] }
+  x = each(0.0, 60.0)
+  expect not hits_rock(level, xy(x, 8.0)) and hits_rock(level, xy(x, 8.01))
+  expect hits_rock(level, xy(30.0, -19.0))
+}
+
 test "rock stops her" {
   shelf = Rock { outline: [xy(-5.0, 12.5), xy(5.0, 12.5), xy(0.0, 30.0)] }
   expect ending(Level { ..gap(), rocks: [shelf] }, line(100))

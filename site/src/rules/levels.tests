@@ -45,6 +45,11 @@ test "ropes that don't suit a level give an empty rig" {
   expect all[0].rig_of([unfit]).ropes.is_empty()
 }
 
+test "one rope that can't be tied spoils the whole list" {
+  unfit = each(rope(c, a, 9), rope(:knot(0), a, 9), rope(b, a, 9), rope(a, one, 21))
+  expect all[0].rig_of([rope(a, b, 80), unfit]).ropes.is_empty()
+}
+
 type Move = tie(u8, u8) | resize(u8, i8) | slide(u8, i8) | remove(u8)
 
 fn play(level: Level, edit plan: rig.Rig, move: Move) {

@@ -134,3 +134,8 @@ test "the spire stops her, unless she sinks before she comes to it" {
   expect ending(sky_bridge, line(90)) == "She ran into the rock | {stood_on_line(40)}"
   expect ending(sky_bridge, line(95)) == "She sank into the valley | {stood_on_line(35)}"
 }
+
+test refusal {
+  :too_short      => "A rope has to be at least 1 ft long."
+  :too_many_knots => "A web can have no more than 12 knots."
+}

@@ -21,6 +21,11 @@ test "near the start she hangs from one side, and the other is slack" {
   expect web.pull_on(0).round() == 150.0
 }
 
+test "near the finish, the rope's figure is the pull on her far side" {
+  web = hang(gap(), line(100), stance: Stance { rope: 0, feet: 90.0 })
+  expect web.spans[0].pull == 0.0 and web.pull_on(0).round() == 150.0
+}
+
 test "on the rock she loads nothing" {
   stance = Stance { rope: 0, feet: each(0.0, 100.0) }
   expect hang(gap(), line(100), stance: stance).loads == [0, 0, 0]
