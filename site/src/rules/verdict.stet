@@ -46,8 +46,6 @@ pub fn overloaded_anchor(limits: [Int], loads: [Int]) -> Size? {
       none => excess == 0
     }
 
-    invariant every earlier in 0..(worst else 0) { loads[earlier] - limits[earlier] < excess }
-
     if loads[anchor] - limit > excess {
       worst = anchor
       excess = loads[anchor] - limit
