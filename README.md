@@ -22,10 +22,16 @@ Each level has a hint and a rig that works. The help lists the keys, and "Tie wi
 
 | Rule | Proved | Only tested |
 |-|-|-|
-| Ropes pull but never push, and a slack rope carries nothing | A rope's pull is never negative, is zero when it's slack, and is positive once it's stretched by 0.001 ft. It never drives an end away from the other end. (The last two are for spans of up to a million feet.) | That the solver adds those forces up rightly, and finds where they balance |
-| Cut lengths and rope left total the supply, in whole feet | Every rig keeps that total, and no change alters its supply. A change that's refused leaves the rig as it was | That the page gives each level its own rig, and shows these figures |
-| A failed crossing names the first anchor overloaded, and where she stood | Given what's measured at each step, she stops at the first one with an overload, with rock, or with her feet below the picture. An overload there is always reported, then rock, then the valley, and an anchor that held is never blamed. She succeeds exactly when every step is safe and every flag is touched | Finding her route, measuring where she is, the loads, the rock and her reach, the words of the report, and that the page stops her at that step |
-| A report never says that she passed above a flag that she only went under, or below one that she only went over | Nothing | All of it, on generated paths, and on every level as a single line or each rope of the hint's rig is let out |
+| Ropes pull but never push, and a slack rope carries nothing | In every web, a rope's pull is never negative, and is zero when it's slack. The formula for a pull is positive once the rope is stretched by 0.001 ft, and never drives an end away from the other end. (Those two are for spans of up to a million feet.) | How hard a taut rope draws its ends together, and the colors and figures for that |
+| The whole web settles under her weight and the wind | No load is read from a web until the forces on her and on every knot, as the solver adds them up, cancel to within 0.01 lb. That holds because the balance is checked on every call | That the solver always finds the balance, and has the right ropes, weights and sums. A separate sum checks her, every knot and every anchor's load, on generated rigs and on webs of 12 knots |
+| Cut lengths and rope left total the supply, in whole feet | Every rig keeps that total, and no change alters its supply. A change that's refused leaves the rig as it was | That the page gives each level its own rig, reads a saved one back, and shows these figures |
+| A tie does what the player asked | A tie between anchors, knots or places along ropes is refused exactly when they're one place or already on one rope, or the 12 knots or the supply would run out. The reason that's given is true. Otherwise the new rope joins those places, and the others change only by being knotted there. No rig has two ropes between the same two points | Finding the places under the pointer, the length that's cut for them, and the words of a refusal |
+| So does adjusting or removing a rope | A rope takes any length from 1 ft that the supply allows. A knot in a rope slides by just the feet asked for, whenever that leaves a foot on each side. Neither reties anything, or changes another rope's length. Removing a rope gives back at least its length | That the page changes the rope or knot that was picked. Which ropes fall, and which knots come out, when a rope is removed |
+| She takes the shortest way by rope from A to B | A route that's found leads from A to B along whole ropes of the rig, and passes no other anchor | That one is found if there is one, that it's the shortest, and which of two equally short ones it is |
+| A failed crossing names the first anchor overloaded, and where she stood | Every spot that's listed for her route is judged, in order. Given what's measured at each step, she stops at the first one with an overload, with rock, or with her feet below the picture. An overload there is always reported, then rock, then the valley. The anchor that's named is the one most pounds over, or the earlier of two, and one that held is never blamed. She succeeds exactly when every step is safe and every flag is touched | Listing the spots and the level's limits, measuring where she is, the loads, the rock and her reach, the words of the report, and that the page stops her at that step |
+| A report never names a side of a flag that she didn't pass on | If the path of her shoulders starts left of a flag and ends right of it, the words for that flag say "above" only if some stride goes straight over it, and "below" only if one goes under. A stride through its very middle, give or take rounding, may count as either. (This is for paths within a million feet of the flag.) | That her path runs from A to B with every flag between them, where her shoulders are, which pass decides if she goes both over and under, and putting the missed flags' words into the report |
+
+The proofs say nothing of a call that panics. Three things are checked at run time, and panic if they're false: that a web balances within 2,000 rounds of the solver, that a span's length is from 0.01 ft to a million, and that a verdict gets at least one step, with a load for each anchor. No rig is known to fail these, and a search for the slowest to settle found none that takes 300 rounds. If a change to a rig did fail one, the page would undo it before saving it. No test covers that undoing.
 
 Tests also show that each level and its star can be won, and that only the first can be won with a single rope. Page tests read back the tables, the reports and some pixels of the picture. Nothing checks what the sounds sound like.
 
@@ -44,6 +50,6 @@ Tests also show that each level and its star can be won, and that only the first
 
 ## The code
 
-In site/src, rules/ has the physics and the puzzle, with no vars or views. draw/ paints and views/ has the markup. The files beside them hold the page's state.
+In site/src, rules/ has the physics and the puzzle, with no vars or views. Its tying.stet and passing.stet only define words for the claims. draw/ paints and views/ has the markup. The files beside them hold the page's state.
 
 The page uses Stet's look, icons, data_table, undo, dialog, toasts, tabs, tooltips and shortcuts. It leaves out extra/zoomable and extra/gestures, since they take a drag for panning, and here a drag draws a rope.
