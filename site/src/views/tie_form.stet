@@ -3,18 +3,9 @@ import ../game
 import ../rules/aim { Grip }
 import ../walk
 
-// A knot can be moved later, so the middle of each rope is enough to offer.
-fn is_offered(grip: Grip) -> Bool {
-  match grip.hold {
-    :at(_) => true
-    :along(rope, feet) => feet == game.plan.ropes[rope].feet / 2
-  }
-}
+live labels = walk.grips.map(grip => grip.label(game.plan))
 
-live offered = walk.grips.filter(grip => is_offered(grip))
-live labels = @offered.map(grip => grip.label(game.plan))
-
-fn grip_called(label: Str) -> Grip? { @offered[try @labels.find_where(other => other == label)] }
+fn grip_called(label: Str) -> Grip? { walk.grips[try @labels.find_where(other => other == label)] }
 
 pub view TieForm() {
   var from = "anchor A"
