@@ -1,5 +1,9 @@
-import test_tabs { wait }
+import json
+import test_tabs { BrowserTab, open_blank_tab, wait }
 import ./player { color_at, open_with_line }
+import ./rules/level { Level }
+import ./rules/levels
+import ./rules/rig { Feet, Rig, Rope }
 
 with test_tabs
 
@@ -20,4 +24,29 @@ test "an anchor's dial shows its share of the limit" {
   tab.type("Try her weight", "41")
   wait(1s)
   expect color_at(tab, 22.0, 32.4).g > 200 and color_at(tab, 20.6, 31.0).g < 150
+}
+
+// The hint's rig, with its ropes at these lengths.
+fn recut(level: Level, lengths: [Feet]) -> Rig {
+  level.rig_of(List.filled_by(lengths.size, i => Rope { ..level.sample_rig[i], feet: lengths[i] }))
+}
+
+fn open_still(level: Level, plan: Rig) -> BrowserTab {
+  tab = open_blank_tab()
+  (name, ropes) = (json.encode(level.name), json.encode(plan.ropes))
+  tab.store(:local, "progress", "\{\"open\":{name},\"ropes\":\{{name}:{ropes}}}")
+  tab.set_reduced_motion(true)
+  tab.visit("/")
+  tab.set_frame_rate(4)
+  wait(1s)
+  tab
+}
+
+// In one foot of rope her shoulders swing from (24.6, 39.5) to (28.4, 39.7). The first point here
+// is 2.1 ft from the second of those, and the other is 2.9 ft from both.
+test "the band leaves out what she swings past between two steps" {
+  rotten_ledge = levels.all[1]
+  tab = open_still(rotten_ledge, recut(rotten_ledge, [24, 69, 26]))
+  expect color_at(tab, 28.4, 41.8).a > 30
+  expect color_at(tab, 26.4, 41.8).a == 0
 }
