@@ -1,9 +1,12 @@
 import json
 import test_tabs { BrowserTab, open_blank_tab, wait }
 import ./player { color_at, open_with_line }
+import ./rules/crossing
 import ./rules/level { Level }
 import ./rules/levels
 import ./rules/rig { Feet, Rig, Rope }
+import ./rules/vector { Vector, xy }
+import ./rules/verdict
 
 with test_tabs
 
@@ -49,4 +52,32 @@ test "the band leaves out what she swings past between two steps" {
   tab = open_still(rotten_ledge, recut(rotten_ledge, [24, 69, 26]))
   expect color_at(tab, 28.4, 41.8).a > 30
   expect color_at(tab, 26.4, 41.8).a == 0
+}
+
+// The band alone is white at 15%. A pixel that has a rope or a glow on it too says nothing.
+const band = test_tabs.TestColor { r: 255, g: 255, b: 255, a: 38 }
+
+test "wherever a flag hung, she'd touch it if the band is there, and miss it if nothing is" {
+  set_time_limit(120s)
+  (index, lengths) =
+    each<(Int, List<Feet>)>((0, [90]), (1, [24, 69, 26]), (3, [9, 8, 1]), (4, [72, 37, 36]))
+  level = levels.all[index]
+  plan = recut(level, lengths)
+  path = crossing.attempt(level, plan)?.shoulder_path() else panic("there's a route")
+  strides = List.filled_by(path.size - 1, i => (path[i], path[i + 1]))
+  var flags = List<Vector>()
+  for (from, to) in strides.sorted_by(stride => -stride.0.distance_to(stride.1))[..4] {
+    aside = xy(from.y - to.y, to.x - from.x).direction()
+    for feet in [-2.8, -2.2, 2.2, 2.8] {
+      flags.extend([from + aside * feet, from.toward(to, 0.5) + aside * feet])
+    }
+  }
+
+  steps = crossing.attempt(Level { ..level, flags }, plan)?.steps else panic("there's a route")
+  tab = open_still(level, plan)
+  colors = flags.map(flag => color_at(tab, flag.x, flag.y))
+  expect colors.has(band) and colors.any(color => color.a == 0)
+  for flag, color in colors {
+    if verdict.is_touched(steps, flag) { expect color.a > 0 } else { expect color != band }
+  }
 }
