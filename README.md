@@ -39,7 +39,7 @@ Tests also show that each level and its star can be won, and that only the first
 
 - She takes the shortest way by rope from A to B, and passes no other anchor. She climbs where it's too steep to walk.
 - Of two equally short ways to B, or to a knot, she takes the one whose last rope is shorter. If those match, she takes the one whose rope before that is longer, and so on back, shorter and longer by turns. If two branches match all the way back to their fork, she leaves it by the rope that's higher in the table of ropes when each has an even number of ropes, and otherwise by the lower.
-- The web is settled at each whole foot of her route. She has no momentum, and loads between those feet aren't judged.
+- The web is settled at each whole foot of her route. She has no momentum, and nothing between those feet is judged: not loads, rock or flags. She touches a flag whose middle is within 2.5 ft of her shoulders at one of them, so the pale band narrows or breaks where she swings far in one step.
 - An anchor's load is the vector sum of its ropes' pulls, rounded to a pound. It holds exactly its limit. If several go over at one step, the one that's most pounds over is named, or the earlier letter of two that are equally far over.
 - A crossing also fails if she misses a flag or runs into rock, and the report then says that every anchor held. Rock within 8 ft of A or B does her no harm, and ropes pass in front of rock.
 - She sinks into the valley, and the crossing fails, at the first whole foot where her feet are lower than the picture's bottom edge, 75 ft from its top. Exactly on the edge is safe. The report says where she stood, and that every anchor held.

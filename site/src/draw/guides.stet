@@ -27,10 +27,10 @@ pub fn draw_invitation(pen: Pen, level: Level, time: F64) {
   pen.tag("Drag from A to B to tie a rope", from.toward(to, 0.5) - xy(0.0, 34.0 * pen.pixel), white)
 }
 
-// The band that her hands will sweep. A flag whose middle is inside it gets touched.
+// The band is what she can reach from each step. A flag whose middle is inside it gets touched.
 pub fn draw_reach(pen: Pen, walk: Crossing) {
   path = walk.shoulder_path()
-  pen.line(path, white.css(opacity: 0.15), 2.0 * crossing.arm_feet)
+  pen.discs(path, crossing.arm_feet, white.css(opacity: 0.15))
   pen.dashes(path, white.css(opacity: 0.6), 1.6 * pen.pixel, 0.01, 1.1)
   for step in walk.steps.filter(step => step.hits_rock) {
     pen.disc(step.web.walker, 3.0 * pen.pixel, red.css())

@@ -59,6 +59,17 @@ pub fn Pen.disc(self, center: Vector, radius: F64, color: Str) {
   @fill(color)
 }
 
+// These are filled as one shape, so a faint color is no stronger where they overlap.
+pub fn Pen.discs(self, centers: [Vector], radius: F64, color: Str) {
+  @context.begin_path()
+  for center in centers {
+    @context.move_to(center.x + radius, center.y)
+    @context.arc(center.x, center.y, radius, 0, tau)
+  }
+
+  @fill(color)
+}
+
 // Fills a shape with colors that are evenly spaced from one height to another.
 pub fn Pen.fade(self, points: [Vector], top: F64, bottom: F64, colors: [Text]) {
   gradient = @context.create_linear_gradient(0, top, 0, bottom)
