@@ -22,3 +22,11 @@ test "leaving a level ends the walk" {
   wait(1s)
   expect tab.is_disabled("Send her across") and tab.is_visible("0 of 0 ft")
 }
+
+test "asking to see the hint's rig doesn't cost the player their own" {
+  tab = player.open_with_line(81)
+  tab.click("Hint")
+  tab.click("Show me a rig that works")
+  tab.reload()
+  expect ropes(tab) == ["A–B 81 ft slack"]
+}
