@@ -1,7 +1,9 @@
 import icons { Icon }
+import widgets/dialog
 import widgets/tabs
 import widgets/toasts
 import widgets/tooltips
+import ./game
 import ./keys
 import ./sound
 import ./views/briefing { Briefing, LevelTabs }
@@ -12,6 +14,14 @@ import ./views/icon_button { IconButton }
 import ./views/ledger { AnchorTable, RopeTable, Supply }
 import ./views/stage { Stage }
 import ./views/tie_form { TieForm }
+
+// Another rig never takes the place of the player's own unless they've agreed to it.
+claim before game.replace_ropes(ropes) {
+  ropes.is_empty()
+    or game.plan.ropes.is_empty()
+    or game.plan.ropes == ropes
+    or dialog.confirm returned true
+}
 
 view Page() {
   <div class="app dark" on.keydown={keys.press(event)}>
