@@ -16,7 +16,7 @@ It's a web page written in Stet, and drawn on a 2D canvas. Stet's pages are expe
 3. **Check.** The pale band is her reach, and a flag turns gold once the band covers its middle. "Try her weight" stands her anywhere on the route, while colors show the pull on every rope.
 4. **Cross.** She has to touch every flag and reach B. Using little rope earns a star.
 
-Each level has a hint and a rig that works. The help lists the keys, and "Tie without dragging" needs no pointer. The browser keeps your rigs and best crossings. Undo goes back as far as when you opened the level.
+Each level has a hint and a rig that works, and the page asks before it puts that rig in place of yours. The help lists the keys, and "Tie without dragging" needs no pointer. The browser keeps your rigs and best crossings. Undo goes back as far as when you opened the level.
 
 ## The rules, and how they're checked
 
@@ -30,6 +30,7 @@ Each level has a hint and a rig that works. The help lists the keys, and "Tie wi
 | She takes the shortest way by rope from A to B | A route that's found leads from A to B along whole ropes of the rig, and passes no other anchor | That one is found if there is one, that it's the shortest, and which of two equally short ones it is |
 | A failed crossing names the first anchor overloaded, and where she stood | Every spot that's listed for her route is judged, in order. Given what's measured at each step, she stops at the first one with an overload, with rock, or with her feet below the picture. An overload there is always reported, then rock, then the valley. The anchor that's named is the one most pounds over, or the earlier of two, and one that held is never blamed. She succeeds exactly when every step is safe and every flag is touched | Listing the spots and the level's limits, measuring where she is, the loads, the rock and her reach, the words of the report, and that the page stops her at that step |
 | A report never names a side of a flag that she didn't pass on | If the path of her shoulders starts left of a flag and ends right of it, the words for that flag say "above" only if some stride goes straight over it, and "below" only if one goes under. A stride through its very middle, give or take rounding, may count as either. (This is for paths within a million feet of the flag.) | That her path runs from A to B with every flag between them, where her shoulders are, which pass decides if she goes both over and under, and putting the missed flags' words into the report |
+| The hint's rig doesn't replace yours unasked | The page puts the hint's rig in place of a different one, that has any rope in it, only after a yes to a question. (This rests on Stet's experimental model of a page.) | What the question says, that a yes does bring the hint's rig, and that Undo brings yours back |
 
 The proofs say nothing of a call that panics. Besides indexes and overflow, three things are checked at run time, and panic if they're false: that a web balances within 2,000 rounds of the solver, that a span's length is from 0.01 ft to a million, and that a verdict gets at least one step, with a load for each anchor. No rig is known to fail these, and a search for the slowest to settle found none that takes 300 rounds. If a change to a rig did fail one, the page would undo it before saving it. No test covers that undoing.
 

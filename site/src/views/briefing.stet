@@ -54,6 +54,25 @@ pub view Briefing() {
 
 fn wind_text(mph: Int) -> Text { "{mph.abs()} mph {if mph < 0 { "←" } else { "→" }}" }
 
+action show_sample_rig() {
+  skip if running
+
+  sample = copy game.level.sample_rig
+  if not game.plan.ropes.is_empty() and game.plan.ropes != sample {
+    detail = "Undo will bring yours back, but only until you leave this level or reload the page."
+    agrees = await dialog.confirm(
+      "Replace your rig?",
+      detail: detail,
+      accept: "Replace it",
+      decline: "Keep mine",
+      is_destructive: true,
+    )
+    if not agrees { return }
+  }
+
+  game.replace_ropes(sample)
+}
+
 view Hint(on.close) {
   <dialog.Dialog aria-label="A hint" on.close={on.close()}>
     <h2>{game.level.name}</h2>
@@ -61,8 +80,8 @@ view Hint(on.close) {
     <footer>
       <button
         on.click={
-          game.replace_ropes(game.level.sample_rig)
           on.close()
+          show_sample_rig()
         }
       >
         "Show me a rig that works"

@@ -30,3 +30,15 @@ test "asking to see the hint's rig doesn't cost the player their own" {
   tab.reload()
   expect ropes(tab) == ["A–B 81 ft slack"]
 }
+
+test "the hint's rig takes its place only if they agree, and can be undone" {
+  tab = player.open_with_line(77)
+  for (answer, feet) in [("Keep mine", 77), ("Replace it", 83)] {
+    for button in ["Hint", "Show me a rig that works", answer] { tab.click(button) }
+    expect ropes(tab) == ["A–B {feet} ft slack"] and tab.is_focused("Hint")
+  }
+
+  // There's nothing to ask while the rig is already the hint's.
+  for button in ["Hint", "Show me a rig that works", "Undo"] { tab.click(button) }
+  expect ropes(tab) == ["A–B 77 ft slack"]
+}
