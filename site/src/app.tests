@@ -15,6 +15,12 @@ test "the page fits a phone" {
   expect not tab.overflows_horizontally(css("html"))
 }
 
+test "a phone on its side shows the whole picture" {
+  tab = open_tab("/")
+  tab.resize(800, 360)
+  expect tab.bounding_box(player.canvas()).height < 360.0
+}
+
 test "sound stays off once it's turned off" {
   tab = open_tab("/")
   tab.click("Turn sound off")
