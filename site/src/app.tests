@@ -21,6 +21,22 @@ test "a phone on its side shows the whole picture" {
   expect tab.bounding_box(player.canvas()).height < 360.0
 }
 
+// A finger on the picture draws a rope, so scrolling needs a fingertip's room outside it.
+test "any window has room for the whole picture, in proportion, and for a finger to scroll by" {
+  set_time_limit(120s)
+  tab = open_tab("/")
+  tab.set_frame_rate(4)
+  for width in [320, 568, 896, 897, 1400] {
+    for height in [280, 430, 900] {
+      tab.resize(width, height)
+      box = tab.bounding_box(player.canvas())
+      expect box.height <= F64(height - 44) and box.width >= 280.0
+      expect (box.width / box.height).is_near(120.0 / 75.0, 0.01)
+      expect not tab.overflows_horizontally(css("html"))
+    }
+  }
+}
+
 test "sound stays off once it's turned off" {
   tab = open_tab("/")
   tab.click("Turn sound off")
