@@ -44,7 +44,14 @@ button { touch-action: manipulation }
 
 /* The picture */
 
-.stage { position: relative; aspect-ratio: 120 / 75 }
+/* A finger can't scroll on the picture, so it's never as high as the window. */
+.stage {
+  position: relative;
+  width: min(100%, (100svh - 3rem) * 120 / 75);
+  aspect-ratio: 120 / 75;
+  margin-inline: auto;
+}
+
 .stage canvas { position: absolute; inset: 0; width: 100%; height: 100%; border-radius: 14px }
 #web { touch-action: none; user-select: none }
 #web.grabbable { cursor: pointer }

@@ -15,7 +15,7 @@ test "the page fits a phone" {
   expect not tab.overflows_horizontally(css("html"))
 }
 
-test "a phone on its side shows the whole picture" {
+test "a phone on its side has room for the whole picture" {
   tab = open_tab("/")
   tab.resize(800, 360)
   expect tab.bounding_box(player.canvas()).height < 360.0
