@@ -39,3 +39,13 @@ test "a rope is knotted to another in midair, and the knot slides" {
   cross(tab)
   expect dock(tab)[1] == "Every anchor held, on 101 ft of rope. That earns the star."
 }
+
+test "a knot can still be picked after one side of its rope is replaced" {
+  tab = player.open_sample(3)
+  knot = (58.7, 34.0)
+  tab.click("Remove 1–B")
+  drag(tab, (100.0, 38.0), knot)
+  expect selected(tab) == ["Rope B–1", "42 ft"]
+  drag(tab, knot, knot)
+  expect selected(tab) == ["Only ends meet at knot 1", "Adjust its ropes to move it"]
+}
