@@ -1,6 +1,5 @@
-import json
-import test_tabs { BrowserTab, open_blank_tab, wait }
-import ./player { color_at, open_with_line }
+import test_tabs { wait }
+import ./player { color_at, open_still, open_with_line }
 import ./rules/crossing
 import ./rules/level { Level }
 import ./rules/levels
@@ -32,17 +31,6 @@ test "an anchor's dial shows its share of the limit" {
 // The hint's rig, with its ropes at these lengths.
 fn recut(level: Level, lengths: [Feet]) -> Rig {
   level.rig_of(List.filled_by(lengths.size, i => Rope { ..level.sample_rig[i], feet: lengths[i] }))
-}
-
-fn open_still(level: Level, plan: Rig) -> BrowserTab {
-  tab = open_blank_tab()
-  (name, ropes) = (json.encode(level.name), json.encode(plan.ropes))
-  tab.store(:local, "progress", "\{\"open\":{name},\"ropes\":\{{name}:{ropes}}}")
-  tab.set_reduced_motion(true)
-  tab.visit("/")
-  tab.set_frame_rate(4)
-  wait(1s)
-  tab
 }
 
 // In one foot of rope her shoulders swing from (24.6, 39.5) to (28.4, 39.7). The first point here

@@ -1,5 +1,8 @@
 // What a player does with the picture. Positions are in the level's feet.
+import json
 import test_tabs { BrowserTab, TestColor, css }
+import ./rules/level { Level }
+import ./rules/rig { Rig }
 
 pub fn canvas() -> Text { css("#web") }
 
@@ -53,6 +56,18 @@ pub fn open_sample(number: Int) -> BrowserTab {
   choose_level(tab, number)
   tab.click("Hint")
   tab.click("Show me a rig that works")
+  tab
+}
+
+// Opens a level with this rig saved on it, and with nothing in the picture moving.
+pub fn open_still(level: Level, plan: Rig) -> BrowserTab {
+  tab = test_tabs.open_blank_tab()
+  (name, ropes) = (json.encode(level.name), json.encode(plan.ropes))
+  tab.store(:local, "progress", "\{\"open\":{name},\"ropes\":\{{name}:{ropes}}}")
+  tab.set_reduced_motion(true)
+  tab.visit("/")
+  tab.set_frame_rate(4)
+  test_tabs.wait(1s)
   tab
 }
 

@@ -1,5 +1,7 @@
 import test_tabs { BrowserTab, css }
 import ../player { choose_level, cross, dock, drag, open_with_line, ropes, supply }
+import ../rules/levels
+import ../rules/web
 
 with test_tabs
 
@@ -48,4 +50,28 @@ test "a knot can still be picked after one side of its rope is replaced" {
   expect selected(tab) == ["Rope B–1", "42 ft"]
   drag(tab, knot, knot)
   expect selected(tab) == ["Only ends meet at knot 1", "Adjust its ropes to move it"]
+}
+
+type Mending = left_off | retied | reversed
+
+test "however its ropes were tied, a knot that's picked either slides or says why it can't" {
+  set_time_limit(120s)
+  needle = levels.all[2]
+  var plan = needle.rig_of(needle.sample_rig)
+  index = each(0, 1)
+  rope = needle.sample_rig[index]
+  plan.remove(index)
+  match each(Mending.left_off, :retied, :reversed) {
+    :left_off => {}
+    :retied => plan.tie(:at(rope.from), :at(rope.to), rope.feet)
+    :reversed => plan.tie(:at(rope.to), :at(rope.from), rope.feet)
+  }
+
+  knot = web.hang(needle, plan).points.get(:knot(1)) else panic("C still holds it")
+  tab = player.open_still(needle, plan)
+  drag(tab, (knot.x, knot.y), (knot.x, knot.y))
+  before = ropes(tab)
+  tab.press("-")
+  expect selected(tab).first()
+    == if ropes(tab) == before { "Only ends meet at knot 1" } else { "Slide knot 1" }
 }
