@@ -48,6 +48,7 @@ Tests also show that each level and its star can be won, and that only the first
 - The report says that she passed "above" a missed flag if the dotted path of her shoulders runs over the flag's middle, and otherwise "below". If the path goes straight over or under it more than once, the pass nearest the flag decides, and the earlier of two that are equally near.
 - She weighs 150 lb. The web's own weight and windage are in its knots, at 2 lb each. A rope stretches 1% for each 400 lb.
 - A knot uses no rope, and a web has at most 12. Only one rope may join the same two points. Rope that's left with no anchor to hang from goes back in the supply.
+- A knot slides along the first two neighbors in the table of ropes that run into it and out of it, such as A–1 and 1–B, even if they were cut separately. Removing the last other rope from the knot joins those two into one, unless a rope already joins their far ends. A knot with no such pair doesn't slide, and says so when it's picked.
 
 ## The code
 

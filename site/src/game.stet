@@ -76,7 +76,7 @@ pub fn select(grip: Grip?) {
   if grip is not none { walk.return_to_rigging() }
   @selection = match grip?.hold {
     some(:along(rope, _)) => :rope(rope)
-    some(:at(point)) if point is :knot(_) and @plan.rope_through(point) is not none => :knot(point)
+    some(:at(point)) if point is :knot(_) => :knot(point)
     else => none
   }
 }

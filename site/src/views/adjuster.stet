@@ -7,6 +7,11 @@ import ./icon_button { IconButton }
 pub view Adjuster() {
   match game.selection {
     some(:rope(index)) => <RopeAdjuster index={index}/>
+    some(:knot(knot)) if game.plan.rope_through(knot) is none => <div class="adjuster">
+      <div>
+        <small>"Only ends meet at knot {knot.label()}"</small><b>"Adjust its ropes to move it"</b>
+      </div>
+    </div>
     some(:knot(knot)) => <KnotAdjuster knot={knot}/>
     none => {}
   }
