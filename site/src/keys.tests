@@ -60,3 +60,11 @@ test "keys do nothing behind the help" {
   tab.click("Got it")
   expect ropes(tab) == ["A–B 78 ft slack"]
 }
+
+test "holding W sends her across" {
+  tab = open_with_line(78)
+  tab.key_down("w")
+  tab.key_repeat("w")
+  tab.key_up("w")
+  expect tab.is_visible("Stop")
+}
