@@ -68,3 +68,26 @@ test "holding W sends her across" {
   tab.key_up("w")
   expect tab.is_visible("Stop")
 }
+
+// The keys of a shortcut, by the names that a tab knows.
+fn keys_for(command: Command<Action>) -> List<Text> {
+  command.keys.split('+').list().map(key => key.replace("mod", "ctrl").replace("plus", "+"))
+}
+
+test "no shortcut that's held down takes back what it has just done" {
+  set_time_limit(120s)
+  tab = open_with_line(78)
+  figures = css(".dock, .go, #ropes")
+  for command in commands + aliases {
+    held = keys_for(command)
+    for key in held { tab.key_down(key) }
+    var states: List<List<Text>> = [tab.texts(figures)]
+    for _ in 0..2 {
+      tab.key_repeat(held[held.size - 1])
+      states.push(tab.texts(figures))
+    }
+
+    for key in reverse held { tab.key_up(key) }
+    expect states[0] == states[1] or states[0] != states[2]
+  }
+}
