@@ -26,7 +26,7 @@ var listener = shortcuts.Listener()
 
 pub fn press(event: KeyEvent) {
   match @listener.press(event, commands + aliases) else return {
-    :walk => walk.toggle()
+    :walk => if not event.repeat { walk.toggle() }
     :lengthen => game.nudge(1)
     :shorten => game.nudge(-1)
     :remove => if game.selection is some(:rope(index)) { game.remove(index) }
