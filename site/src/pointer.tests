@@ -48,3 +48,14 @@ test "touching the picture doesn't disturb a walk" {
   player.drag(tab, anchor_a, anchor_a)
   expect tab.is_visible("Stop")
 }
+
+test "nor does a press that began before the walk" {
+  tab = player.open_with_line(78)
+  point(tab, anchor_a)
+  tab.pointer_down()
+  point(tab, each(anchor_a, anchor_b))
+  tab.press("w")
+  tab.pointer_up()
+  expect tab.is_visible("Stop")
+  expect not tab.is_visible("End a rope on an anchor, a knot or another rope.")
+}
