@@ -59,3 +59,25 @@ test "nor does a press that began before the walk" {
   expect tab.is_visible("Stop")
   expect not tab.is_visible("End a rope on an anchor, a knot or another rope.")
 }
+
+test "no gesture that ends during a walk changes anything or is complained of" {
+  set_time_limit(120s)
+  tab = player.open_with_line(78)
+  places = [anchor_a, (60.0, 38.6), (60.0, 10.0)]  // An anchor, the rope and thin air.
+  for from in places {
+    for to in places {
+      for sets_off in ["before", "at the press", "after the move"] {
+        point(tab, from)
+        if sets_off == "before" { tab.press("w") }
+        tab.pointer_down()
+        if sets_off == "at the press" { tab.press("w") }
+        point(tab, to)
+        if sets_off == "after the move" { tab.press("w") }
+        tab.pointer_up()
+        expect tab.is_visible("Stop") and not tab.screen().contains("another rope.")
+        tab.press("w")
+        expect tab.is_visible("Rope A–B") and shows_ropes(tab, "1 rope")
+      }
+    }
+  }
+}
