@@ -54,6 +54,9 @@ pub fn release(event: PointerEvent) {
   move(event)
   (from, to, has_moved) = (@held, @hovered, @drag?.has_moved == true)
   cancel()
+
+  // She may have set off since the press.
+  if walk.phase == :walking { return }
   if not has_moved {
     game.select(from)
     return
