@@ -1,11 +1,13 @@
 import test_tabs { wait }
 import ./player { color_at, open_still, open_with_line }
 import ./rules/crossing
+import ./rules/drape
 import ./rules/level { Level }
 import ./rules/levels
 import ./rules/rig { Feet, Rig, Rope }
 import ./rules/vector { Vector, xy }
 import ./rules/verdict
+import ./rules/web
 
 with test_tabs
 
@@ -67,5 +69,32 @@ test "wherever a flag hung, she'd touch it if the band is there, and miss it if 
   expect colors.has(band) and colors.any(color => color.a == 0)
   for flag, color in colors {
     if verdict.is_touched(steps, flag) { expect color.a > 0 } else { expect color != band }
+  }
+}
+
+// The legend's colors for 0, 100 and 200 lb.
+const legend = [[92.0, 214.0, 255.0], [95.0, 227.0, 154.0], [255.0, 228.0, 92.0]]
+
+// On The Needle she hangs straight down from A, and her rope is slack ahead of her.
+test "every taut span has the legend's color for its pull, and no slack one is colored" {
+  (index, foot) = each((7, 50), (2, 2))
+  level = levels.all[index]
+  plan = level.rig_of(level.sample_rig)
+  steps = crossing.attempt(level, plan)?.steps else panic("there's a route")
+  tab = open_still(level, plan)
+  tab.type("Try her weight", "{foot}")
+  wait(1s)
+
+  // She and the knots hide a short span.
+  for span in steps[foot].web.spans.filter(span => span.length > 10.0) {
+    middle = drape.point_along(drape.curve(span, web.knot_load(level)), 0.45)
+    color = color_at(tab, middle.x, middle.y)
+    expect (color.a == 255) == (span.pull > 0.0)
+    if span.pull == 0.0 { continue }
+    (low, share) =
+      ((span.pull / 100.0).floor().to_int_clamped(), span.pull.floor_mod(100.0) / 100.0)
+    for i, channel in [color.r, color.g, color.b] {
+      expect F64(channel).is_near(legend[low][i] * (1.0 - share) + legend[low + 1][i] * share, 1.0)
+    }
   }
 }

@@ -55,3 +55,36 @@ test "a saved rig can't bring in more rope than the supply" {
   expect supply(tab)
     .starts_with(if feet == 100 { "100 ft cut + 0 ft" } else { "0 ft cut + 100 ft" })
 }
+
+test "every kind of change is saved whole, down to an empty rig" {
+  set_time_limit(120s)
+  first = open_sample(3)
+  second = open_tab("/")
+  second.set_frame_rate(4)
+  player.drag(first, (58.7, 34.0), (58.7, 34.0))
+  for change in [
+    "Slide 1 ft toward A",
+    "Lengthen C–1",
+    "Take it all down",
+    "Undo",
+    "Remove 1–B",
+    "Undo",
+    "Redo",
+  ] {
+    before = ropes(first)
+    first.click(change)
+    wait(1s)
+    expect ropes(first) != before and ropes(second) == ropes(first)
+  }
+
+  first.reload()
+  expect ropes(first) == ["A–1 43 ft slack", "C–1 26 ft 2 lb"]
+}
+
+test "work on another level, in another tab, leaves the walk and Undo alone" {
+  first = open_with_line(78)
+  first.click("Send her across")
+  _ = open_sample(2)
+  wait(1s)
+  expect first.is_visible("Stop") and first.is_enabled("Undo")
+}

@@ -37,3 +37,17 @@ test "a long figure isn't cut off, and doesn't move the buttons" {
   expect ropes(tab) == ["A–B 74 ft 1,081 lb"] and tab.bounding_box("Shorten A–B") == button
   expect not tab.overflows_horizontally(css("#ropes, #ropes td:nth-child(3)"))
 }
+
+// No anchor has more than one taut rope here, so its load is that rope's pull.
+test "each rope and anchor of a knotted web has its own figure, however small" {
+  tab = player.open_sample(8)
+  tab.type("Try her weight", "50")
+  expect ropes(tab) == [
+    "A–1 33 ft slack", "1–2 59 ft 135 lb", "2–B 29 ft 10 lb", "C–1 20 ft 105 lb", "D–1 28 ft 59 lb",
+    "D–2 28 ft slack", "E–2 17 ft 30 lb",
+  ]
+  expect anchors(tab) == [
+    "A 0 lb 170 lb", "B 10 lb 170 lb", "C 105 lb 135 lb", "D 59 lb 220 lb", "E 30 lb 135 lb",
+    "F 0 lb 200 lb",
+  ]
+}
