@@ -16,7 +16,15 @@ It's a web page written in Stet, and drawn on a 2D canvas. Stet's pages are expe
 3. **Check.** The pale band is her reach, and a flag turns gold once the band covers its middle. "Try her weight" stands her anywhere on the route, while colors show the pull on every rope.
 4. **Cross.** She has to touch every flag and reach B. Using little rope earns a star.
 
-Each level has a hint and a rig that works, and the page asks before it puts that rig in place of yours. The help lists the keys, and "Tie without dragging" needs no pointer. The browser keeps your rigs and best crossings. Undo goes back as far as when you opened the level.
+Each level has a hint and a rig that works, and the page asks before it puts that rig in place of yours. The help lists the keys, and "Tie without dragging" needs no pointer. The browser keeps your rigs and best crossings. Undo goes back up to 1,000 changes, as far as when you opened the level or another tab changed its rig.
+
+## Open questions for the owner
+
+1. **Should a crossing be judged between whole feet?** On Sky Bridge, with the hint's rig and C–1 at 31 ft, B passes its limit by 1.5 ft and C after it, but the report names C, which is further over at 2 ft. On Night Web, with the hint's rig and 2–B at 41 ft, she clips rock between two steps and wins. On Gale, with A–1 59, 1–B 38 and C–1 37, she swings past flag 3 and misses it. Finer steps would change how some saved rigs end, and the feet that reports give.
+2. **Should two ropes that were cut separately ever count as one?** On The Needle's hint, remove 1–B and draw it again from the knot. The knot then slides between C and B, and removing A–1 joins the rest into C–B. Drawn from B, neither happens. To tell them apart, a saved rig would have to record which ropes were cut as one.
+3. **Should a rope be allowed from one end of a rope to a place along it?** That's refused as already joined, so no knot can be tied on First Light.
+4. **Should equally short routes have a simpler rule** than the one below? It could change how a saved rig ends.
+5. **Should more be kept?** Only each level's latest rig is saved, and not the one that earned its star. A saved rig that no longer suits its level, as after a cut in the supply, opens empty with no notice. One unreadable value in the save resets every level, and its text is kept only under the key "progress.unread".
 
 ## The rules, and how they're checked
 
@@ -32,7 +40,7 @@ Each level has a hint and a rig that works, and the page asks before it puts tha
 | A report never names a side of a flag that she didn't pass on | If the path of her shoulders starts left of a flag and ends right of it, the words for that flag say "above" only if some stride goes straight over it, and "below" only if one goes under. A stride through its very middle, give or take rounding, may count as either. (This is for paths within a million feet of the flag.) | That her path runs from A to B with every flag between them, where her shoulders are, which pass decides if she goes both over and under, and putting the missed flags' words into the report |
 | The hint's rig doesn't replace yours unasked | The page puts the hint's rig in place of a different one, that has any rope in it, only after a yes to a question. (This rests on Stet's experimental model of a page.) | What the question says, that a yes does bring the hint's rig, and that Undo brings yours back |
 
-The proofs say nothing of a call that panics. Besides indexes and overflow, three things are checked at run time, and panic if they're false: that a web balances within 2,000 rounds of the solver, that a span's length is from 0.01 ft to a million, and that a verdict gets at least one step, with a load for each anchor. No rig is known to fail these, and a search for the slowest to settle found none that takes 300 rounds. If a change to a rig did fail one, the page would undo it before saving it. No test covers that undoing.
+The proofs say nothing of a call that panics. Besides indexes and overflow, three things are checked at run time, and panic if they're false: that a web balances within 2,000 rounds of the solver, that a span's length is from 0.01 ft to a million, and that a verdict gets at least one step, with a load for each anchor. No rig is known to fail these, and a search for the slowest to settle found none that takes 300 rounds. If a change to a rig did fail one, the page would undo it before saving it. No test covers that undoing, and it leaves out the webs that are only drawn, between two steps and after an anchor tears out.
 
 Tests also show that each level and its star can be won, and that only the first can be won with a single rope. Page tests read back the tables, the reports and some pixels of the picture. Nothing checks what the sounds sound like.
 
