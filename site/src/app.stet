@@ -15,7 +15,7 @@ import ./views/ledger { AnchorTable, RopeTable, Supply }
 import ./views/stage { Stage }
 import ./views/tie_form { TieForm }
 
-// Another rig never takes the place of the player's own unless they've agreed to it.
+// The hint's rig never takes the place of the player's own unless they've agreed to it.
 claim before game.replace_ropes(ropes) {
   ropes.is_empty()
     or game.plan.ropes.is_empty()
