@@ -18,13 +18,23 @@ It's a web page written in Stet, and drawn on a 2D canvas. Stet's pages are expe
 
 Each level has a hint and a rig that works, and the page asks before it puts that rig in place of yours. The help lists the keys, and "Tie without dragging" needs no pointer. The browser keeps your rigs and best crossings. Undo goes back up to 1,000 changes, as far as when you opened the level or another tab changed its rig.
 
-## Open questions for the owner
+## Crossings of your own
 
-1. **Should a crossing be judged between whole feet?** On Sky Bridge, with the hint's rig and C–1 at 31 ft, B passes its limit by 1.5 ft and C after it, but the report names C, which is further over at 2 ft. On Night Web, with the hint's rig and 2–B at 41 ft, she clips rock between two steps and wins. On Gale, with A–1 59, 1–B 38 and C–1 37, she swings past flag 3 and misses it. Finer steps would change how some saved rigs end, and the feet that reports give.
-2. **Should two ropes that were cut separately ever count as one?** On The Needle's hint, remove 1–B and draw it again from the knot. The knot then slides between C and B, and removing A–1 joins the rest into C–B. Drawn from B, neither happens. To tell them apart, a saved rig would have to record which ropes were cut as one.
-3. **Should a rope be allowed from one end of a rope to a place along it?** That's refused as already joined, so no knot can be tied on First Light.
-4. **Should equally short routes have a simpler rule** than the one below? It could change how a saved rig ends.
-5. **Should more be kept?** Only each level's latest rig is saved, and not the one that earned its star. A saved rig that no longer suits its level, as after a cut in the supply, opens empty with no notice. One unreadable value in the save resets every level, and its text is kept only under the key "progress.unread".
+**Setting.** "New crossing" adds one to "My crossings", laid out like First Light. Switch between "Rig" and "Edit". While editing, type in the fields, or drag A, B, a rock's tip or a flag. Numbers are whole, and places are in feet across and down.
+
+- The name has 1 to 30 characters, counted as Unicode code points once the spaces around it are dropped. The supply is 50 to 400 ft, the wind up to 50 mph either way, and an anchor's limit 50 to 1,000 lb.
+- A lies 15 to 40 across, B 80 to 105, and both 20 to 60 down. Each takes its peak along.
+- There are up to six more rocks, which are spires or horns. Any tip may carry an anchor, which takes the next letter and holds 300 lb at first. Anchors are at least 5 ft apart.
+- There are one to six flags, right of A and left of B, numbered from left to right and then downward.
+- Tips and flags lie 5 to 115 across and 5 to 70 down. Rocks and flags may overlap.
+
+An edit that breaks one of these, or sets the supply below what's cut, is refused with its reason. Ropes keep their lengths and ties when things move. Removing an anchor, or its rock, removes its ropes as the player would, from the top of the table down. Later anchors move up a letter, and keep their ropes. Undo and Redo cover edits and rigging together, and a drag is one step.
+
+**Sharing.** The setter's win on the least rope, the earlier of equals, sets the star and is the hint's rig. Until then there's neither, and "Copy link" says why it can't. Any edit but renaming withdraws the star, hint, best and link. Undoing it brings them back, but typing the old number again doesn't. An edit that changes nothing withdraws nothing, and nor does undoing some rigging or a new name.
+
+The link holds the whole crossing after its `#`, so no server sees it. Opening it adds the crossing with an empty rig, to play but not to edit, even in the setter's own browser. The same link again just opens it, while a link that was copied after a new name or a better win is another crossing. A friend's wins set only their best, and they can pass the same link on. A link is refused, with a notice, if it's damaged, breaks a limit, or its rig doesn't get her across on exactly the star's length.
+
+**Keeping.** The browser keeps each of these crossings apart, with its own rig and best, even where names match. Deleting one asks first. One that can't be read is left out of the list, and costs no other. They don't count toward the eight stars.
 
 ## The rules, and how they're checked
 
@@ -46,17 +56,19 @@ Tests also show that each level and its star can be won, and that only the first
 
 ## What the brief left open
 
-- She takes the shortest way by rope from A to B, and passes no other anchor. She climbs where it's too steep to walk.
+- She takes the shortest way by rope from A to B, and passes no other anchor. If the only line does pass one, the page says that she can't. She climbs where it's too steep to walk.
 - Of two equally short ways to B, or to a knot, she takes the one whose last rope is shorter. If those match, she takes the one whose rope before that is longer, and so on back, shorter and longer by turns. If two branches match all the way back to their fork, she leaves it by the rope that's higher in the table of ropes when each has an even number of ropes, and otherwise by the lower.
-- The web is settled at each whole foot of her route. She has no momentum, and nothing between those feet is judged: not loads, rock or flags. She touches a flag whose middle is within 2.5 ft of her shoulders at one of them, so the pale band narrows or breaks where she swings far in one step.
+- The web is settled at each whole foot of her route. She has no momentum, and nothing between those feet is judged: not loads, rock or flags. She touches a flag whose middle is within 2.5 ft of her shoulders at one of them, so the pale band narrows or breaks where she swings far in one step. So she can swing past a flag or clip rock between two steps, and of two anchors that go over within one step, the one that's named may have gone second.
 - An anchor's load is the vector sum of its ropes' pulls, rounded to a pound. It holds exactly its limit. If several go over at one step, the one that's most pounds over is named, or the earlier letter of two that are equally far over.
 - A crossing also fails if she misses a flag or runs into rock, and the report then says that every anchor held. Rock within 8 ft of A or B does her no harm, and ropes pass in front of rock.
 - She sinks into the valley, and the crossing fails, at the first whole foot where her feet are lower than the picture's bottom edge, 75 ft from its top. Exactly on the edge is safe. The report says where she stood, and that every anchor held.
 - If several things go wrong at one step, an overload is reported first, then rock, then the valley. After any of these, the picture shows where it happened, and her weight stays there while you mend the rig. "Try her weight" still covers the whole route.
 - The report says that she passed "above" a missed flag if the dotted path of her shoulders runs over the flag's middle, and otherwise "below". If the path goes straight over or under it more than once, the pass nearest the flag decides, and the earlier of two that are equally near.
 - She weighs 150 lb. The web's own weight and windage are in its knots, at 2 lb each. A rope stretches 1% for each 400 lb.
-- A knot uses no rope, and a web has at most 12. Only one rope may join the same two points. Rope that's left with no anchor to hang from goes back in the supply.
+- A knot uses no rope, and a web has at most 12. Only one rope may join the same two points, and none may run from a rope's end to a place along it. So no knot can be tied where A and B are the only anchors, as on First Light. Rope that's left with no anchor to hang from goes back in the supply.
 - A knot slides along the first two neighbors in the table of ropes that run into it and out of it, such as A–1 and 1–B, even if they were cut separately. Removing the last other rope from the knot joins those two into one, unless a rope already joins their far ends. A knot with no such pair doesn't slide, and says so when it's picked.
+- Ropes and knots never hide a flag's number. Flags hang in front of ropes, and a knot that would cover a number is drawn just beside it.
+- Only each level's latest rig is saved, and not the one that earned its star, apart from a setter's. A saved rig that no longer suits its level opens empty, with no notice. One unreadable value in the save of the eight levels resets all eight, and its text is kept only under the key "progress.unread".
 
 ## The code
 
