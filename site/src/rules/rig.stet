@@ -277,9 +277,16 @@ fn Rig.gather_fallen(edit self) {
 
 // Whether some chain of ropes leads from this point to an anchor.
 fn is_anchored(ropes: [Rope], point: Point) -> Bool {
+  leads_to(ropes, point, end => end is :anchor(_))
+}
+
+// Whether some chain of ropes leads from A to B, even by way of another anchor.
+pub fn Rig.spans_gap(self) -> Bool { leads_to(@ropes, start, end => end == finish) }
+
+fn leads_to(ropes: [Rope], point: Point, is_goal: fn(Point) -> Bool) -> Bool {
   var seen = Set.of([point]), waiting: List<Point> = [point]
   while waiting.pop() is some(next) {
-    if next is :anchor(_) { return true }
+    if is_goal(next) { return true }
     for rope in ropes.filter(rope => rope.touches(next)) {
       end = rope.other_end(next)
       if not seen.has(end) { waiting.push(end) }

@@ -29,7 +29,8 @@ fn advice() -> Text {
   if walk.phase == :walking {
     "She has touched {flag_count(walk.touched)}."
   } else if walk.forecast is none {
-    "She needs a line from A to B. Drag between anchors, knots and ropes to tie one."
+    warning = if game.plan.spans_gap() { ", and can't pass another anchor" } else { "" }
+    "She needs a line from A to B{warning}. Drag between anchors, knots and ropes to tie one."
   } else if verdict.overloaded_anchor(game.level.limits(), walk.shown.loads) is some(anchor) {
     "Anchor {report.anchor_name(anchor)} is over its limit. Add slack, or share its load."
   } else if walk.in_reach.all(it => it) {
