@@ -54,17 +54,24 @@ fn draw_frame(pen: Pen, shown: Web, time: F64) {
   flags.draw_wind(pen, game.level, time)
   if walk.phase != :walking and walk.forecast is some(forecast) { guides.draw_reach(pen, forecast) }
   draw_ending(pen, time)
-  flags.draw(pen, game.level, walk.in_reach, walk.touched, time)
+  flags.draw_glows(pen, game.level, walk.in_reach, walk.touched)
   if walk.outcome is some(:overloaded(anchor)) and @ending_age < endings.fall_seconds {
     draw_collapse(pen, anchor, time)
     return
   }
 
   if walk.phase == :rigging { draw_selection(pen, shown) }
-  ropes.draw(pen, game.level, shown)
+  draw_web(pen, shown, time)
   draw_pointer(pen, time)
   anchors.draw(pen, game.level, walk.shown.loads)
   draw_walker(pen, shown, time)
+}
+
+// The flags hang in front of the ropes, so that their numbers can be read.
+fn draw_web(pen: Pen, shown: Web, time: F64) {
+  ropes.draw(pen, game.level, shown)
+  flags.draw(pen, game.level, walk.in_reach, walk.touched, time)
+  ropes.draw_knots(pen, game.level, shown)
 }
 
 // The anchor tears out, and then the picture goes back to that moment for the player to study.
@@ -74,7 +81,7 @@ fn draw_collapse(pen: Pen, anchor: Size, time: F64) {
   // A rope that's falling is slack.
   for edit span in fallen.spans { span.pull = 0.0 }
   share = min(@ending_age / 1.4, 1.0)
-  ropes.draw(pen, game.level, sway.between(walk.shown, fallen, share * share * (3.0 - 2.0 * share)))
+  draw_web(pen, sway.between(walk.shown, fallen, share * share * (3.0 - 2.0 * share)), time)
   anchors.draw(pen, game.level, walk.shown.loads)
   endings.draw_burst(pen, game.level.anchors[anchor].position, endings.rubble, 24, @ending_age)
   if walk.step == 0 {

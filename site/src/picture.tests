@@ -98,3 +98,26 @@ test "every taut span has the legend's color for its pull, and no slack one is c
     }
   }
 }
+
+// The pixels in and around a flag's number.
+fn number_colors(tab: test_tabs.BrowserTab, flag: Vector) -> List<test_tabs.TestColor> {
+  [-0.4, 0.0, 0.4].flat_map(x => [-0.7, -0.2, 0.3].map(y => color_at(tab, flag.x + x, flag.y + y)))
+}
+
+// A flag is gold with the rig and white without it. Those are equally red, so only the number's
+// ink makes a pixel less so, and only a rope or a knot could make it bluer than gold.
+test "no rope or knot hides a flag's number on Night Web's hint" {
+  set_time_limit(120s)
+  night_web = levels.all[7]
+  tab = open_still(night_web, night_web.rig_of(night_web.sample_rig))
+  rigged = night_web.flags.flat_map(flag => number_colors(tab, flag))
+
+  // Knot 2 is drawn a little above and right of flag 4's number, in front of the cloth's corner.
+  knot = color_at(tab, 80.05, 25.65)
+  tab.click("Take it all down")
+  wait(1s)
+  bare = night_web.flags.flat_map(flag => number_colors(tab, flag))
+  expect rigged.map(color => color.r) == bare.map(color => color.r)
+  expect rigged.all(color => color.b <= 0x66) and rigged.any(color => color.r < 100)
+  expect knot == test_tabs.TestColor { r: 255, g: 255, b: 255, a: 255 }
+}

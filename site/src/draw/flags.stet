@@ -6,6 +6,7 @@ import ./noise { scatter }
 import ./pen { Pen }
 
 const garland_colors = [0x6fa8ff, 0xf4f1e8, 0xff6b6b, 0x62d690, 0xffd75e]
+const cloth_pixels = 8.5
 
 fn garland_at(x: F64) -> Vector { xy(x, 0.5 + 14.0 * (x / width) * (1.0 - x / width)) }
 
@@ -25,12 +26,19 @@ pub fn draw_cords(pen: Pen, level: Level) {
   }
 }
 
+// These go behind the ropes, whose colors they would otherwise tint.
+pub fn draw_glows(pen: Pen, level: Level, in_reach: [Bool], touched: [Bool]) {
+  for index, flag in level.flags {
+    tone = if touched[index] { green } else { gold }
+    if in_reach[index] { pen.glow(flag, 6.5 * cloth_pixels * pen.pixel, tone, 0.8) }
+  }
+}
+
 // A flag lights up once her route passes it, and turns green when she has touched it.
 pub fn draw(pen: Pen, level: Level, in_reach: [Bool], touched: [Bool], time: F64) {
   for index, flag in level.flags {
     tone = if touched[index] { green } else if in_reach[index] { gold } else { white }
-    size = pen.pixel * 8.5
-    if in_reach[index] { pen.glow(flag, 6.5 * size, tone, 0.8) }
+    size = pen.pixel * cloth_pixels
 
     // The cloth is held along its top, so its tails move the most.
     corners = [
@@ -44,8 +52,26 @@ pub fn draw(pen: Pen, level: Level, in_reach: [Bool], touched: [Bool], time: F64
 
     pen.line(cloth, ink.css(opacity: 0.8), 3.0 * pen.pixel)
     pen.shape(cloth, tone.css())
-    pen.text(if touched[index] { "✓" } else { "{index + 1}" }, flag - xy(0.0, 0.2), ink.css())
+    pen.text(if touched[index] { "✓" } else { "{index + 1}" }, number_on(flag), ink.css())
   }
+}
+
+fn number_on(flag: Vector) -> Vector { flag - xy(0.0, 0.2) }
+
+// Moves a mark straight away from the nearest flag's number, until it's `room` feet from them all.
+pub fn clear_of_numbers(flags: [Vector], take mark: Vector, room: F64) -> Vector {
+  numbers = flags.map(number_on)
+  nearest = numbers.min_by(number => number.distance_to(mark)) else return mark
+  away = if mark == nearest { xy(0.0, -1.0) } else { (mark - nearest).direction() }
+  while numbers.any(number => number.distance_to(mark) < room) { mark += away * 0.05 }
+  mark
+}
+
+test "a mark moves off every number, and otherwise stays where it is" {
+  flags = [xy(10.0, 10.2), xy(13.0, 10.2)]
+  expect clear_of_numbers(flags, xy(10.0, 12.5), 2.0) == xy(10.0, 12.5)
+  expect clear_of_numbers(flags, xy(11.0, 10.0), 2.0).distance_to(xy(15.0, 10.0)) < 0.1
+  expect clear_of_numbers(flags, xy(10.0, 10.0), 2.0).distance_to(xy(10.0, 8.0)) < 0.1
 }
 
 pub fn draw_wind(pen: Pen, level: Level, time: F64) {

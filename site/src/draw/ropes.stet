@@ -4,6 +4,7 @@ import ../rules/level { Level }
 import ../rules/vector { Vector }
 import ../rules/web { Web }
 import ./color { Color, hex, ink, white }
+import ./flags
 import ./pen { Pen }
 
 // The legend in style.css has these colors too, from 0 lb up to 400.
@@ -22,9 +23,12 @@ pub fn draw(pen: Pen, level: Level, shown: Web) {
   for span in shown.spans {
     draw_span(pen, drape.curve(span, web.knot_load(level)), span.pull)
   }
+}
 
-  for point, position in shown.points {
+pub fn draw_knots(pen: Pen, level: Level, shown: Web) {
+  for point, hanging_at in shown.points {
     if point is :anchor(_) { continue }
+    position = flags.clear_of_numbers(level.flags, hanging_at, 16.0 * pen.pixel)
     pen.disc(position, 8.5 * pen.pixel, ink.css())
     pen.disc(position, 7.0 * pen.pixel, white.css())
     pen.text(point.label(), position, ink.css(), size: 10.0)
