@@ -23,7 +23,7 @@ pub fn last_open() -> Size {
 
 pub fn ropes_on(level: Level) -> List<Rope> { @saved.value.ropes.get(level.name) else [] }
 pub fn best_on(level: Level) -> Int? { @saved.value.best.get(level.name) }
-pub fn has_star(level: Level) -> Bool { best_on(level) is some(feet) and feet <= level.par }
+pub fn has_star(level: Level) -> Bool { best_on(level) is some(feet) and level.par is some(par) and feet <= par }
 
 pub fn save_open(level: Level) { @saved.change(it => it.open = level.name) }
 pub fn save_ropes(level: Level, ropes: [Rope]) { @saved.change(it => it.ropes[level.name] = ropes) }

@@ -1,8 +1,9 @@
 // Small levels and rigs whose answers can be worked out by hand.
 import ./crossing
+import ./layout { Bolt, Crag, Layout, at }
 import ./level { Anchor, Level }
 import ./report
-import ./rig { Point, Rig, finish, start }
+import ./rig { Point, Rig, Rope, finish, start }
 import ./route { Leg, Spot }
 import ./vector { Vector, xy }
 import ./verdict { Step }
@@ -38,3 +39,25 @@ pub fn step_at(feet: Vector) -> Step {
     flags: [],
   }
 }
+
+pub fn rope(from: Point, to: Point, feet: rig.Feet) -> Rope { Rope { from, to, feet } }
+
+// Two flags with a spire between them, under two horns that carry C and D.
+pub const horns = Layout {
+  ..layout.first_light,
+  supply: 160,
+  rocks: [
+    Crag { shape: :spire, tip: at(60, 44) },
+    Crag { shape: :horn, tip: at(45, 10) },
+    Crag { shape: :horn, tip: at(75, 10) },
+  ],
+  anchors: layout.first_light.anchors
+    + [Bolt { seat: :rock(1), limit: 300 }, Bolt { seat: :rock(2), limit: 250 }],
+  flags: [at(41, 39), at(79, 39)],
+}
+
+// These get her across there.
+pub const horns_ropes: List<Rope> = [
+  rope(start, :knot(1), 46), rope(:knot(1), finish, 46), rope(high, :knot(1), 24),
+  rope(:anchor(3), :knot(1), 26),
+]

@@ -20,12 +20,12 @@ pub data Level {
   brief: Text = "",
   hint: Text = "",
   supply: Size,
-  par: Int = 0,       // A crossing on no more rope than this earns a star.
+  par: Int? = none,   // A crossing on no more rope than this earns a star.
   wind_mph: Int = 0,  // A positive wind blows to the right.
   anchors: List<Anchor>,
   flags: List<Vector> = [],
   rocks: List<Rock> = [],
-  sample_rig: List<Rope> = [],  // It gets her across, but not within par.
+  sample_rig: List<Rope> = [],  // It gets her across, but within par only if a player set it.
 }
 
 pub fn Level.limits(self) -> List<Int> { @anchors.map(anchor => anchor.limit) }

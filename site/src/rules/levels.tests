@@ -11,7 +11,7 @@ fn gets_across(level: Level, ropes: [Rope]) -> Bool {
 test "each sample rig works, and leaves the star to be earned" {
   level = all[each(0..all.size)]
   expect gets_across(level, level.sample_rig)
-  expect level.sample_rig.sum(it => it.feet) > level.par
+  expect level.par is some(par) and level.sample_rig.sum(it => it.feet) > par
 }
 
 // Shorter lengths for the ropes of each sample rig, which a search found.
@@ -24,7 +24,7 @@ test "each star can be earned" {
   index = each(0..all.size)
   (level, lengths) = (all[index], thrifty[index])
   ropes = List.filled_by(lengths.size, i => Rope { ..level.sample_rig[i], feet: lengths[i] })
-  expect gets_across(level, ropes) and ropes.sum(it => it.feet) <= level.par
+  expect gets_across(level, ropes) and level.par is some(par) and ropes.sum(it => it.feet) <= par
 }
 
 test "after the first level, no single line will do" {

@@ -43,8 +43,9 @@ fn mishap(title: Str, spot: Spot) -> Report {
 }
 
 fn praise(level: Level, used: Int) -> Text {
-  star = if used <= level.par { "That earns the star." } else { "{level.par} ft earns the star." }
-  "Every anchor held, on {used} ft of rope. {star}"
+  held = "Every anchor held, on {used} ft of rope."
+  par = level.par else return held
+  if used <= par { "{held} That earns the star." } else { "{held} {par} ft earns the star." }
 }
 
 fn missed_flags(level: Level, walk: Crossing) -> Report {

@@ -43,6 +43,11 @@ pub fn needle(top: Vector) -> Rock {
   Rock { outline: corners.map(corner => top + corner) }
 }
 
+// A spire that's upside down, and hangs from overhead.
+pub fn horn(tip: Vector) -> Rock { Rock { outline: needle(upend(tip)).outline.map(upend) } }
+
+fn upend(point: Vector) -> Vector { xy(point.x, height - point.y) }
+
 // A bridge of rock overhead, whose underside runs from left to right through these points.
 pub fn arch(underside: [Vector]) -> Rock {
   ends = [

@@ -43,7 +43,7 @@ pub view Briefing() {
     <p class="facts">
       <span><Icon name={icons.person_standing}/>"{web.walker_pounds.to_fixed(0)} lb"</span>
       <span><Icon name={icons.wind}/>{wind_text(game.level.wind_mph)}</span>
-      <span><Icon name={icons.star}/>"{game.level.par} ft or less"</span>
+      if game.level.par is some(par) { <span><Icon name={icons.star}/>"{par} ft or less"</span> }
       if progress.best_on(game.level) is some(feet) {
         <span class="crossed"><Icon name={icons.check}/>"Your best is {feet} ft"</span>
       }

@@ -1,0 +1,139 @@
+// What a player sets in a crossing of their own, and the limits that it has to keep to.
+import json { Json }
+import ./level { Anchor, Level, Rock }
+import ./terrain
+import ./vector { Vector, xy }
+
+pub const max_rocks = 6
+pub const max_flags = 6
+
+// Whole feet across and down.
+pub data Place is Json { x: Int, y: Int }
+
+pub fn at(x: Int, y: Int) -> Place { Place { x, y } }
+pub fn Place.vector(self) -> Vector { xy(F64(@x), F64(@y)) }
+
+pub type Shape = spire | horn
+pub Shape is Json
+
+pub data Crag is Json { shape: Shape, tip: Place }
+
+// What an anchor is set in: one of the two peaks, or the tip of one of the layout's rocks.
+pub type Seat = start | finish | rock(Size)
+pub Seat is Json
+
+pub data Bolt is Json { seat: Seat, limit: Int }
+
+// The anchors are in the order of their letters. The flags are in the order that they were added,
+// so that one keeps its index while it's moved past another.
+pub data Layout is Json {
+  supply: Int,
+  wind_mph: Int,
+  start: Place,
+  finish: Place,
+  rocks: List<Crag>,
+  anchors: List<Bolt>,
+  flags: List<Place>,
+}
+
+pub const first_light = Layout {
+  supply: 100,
+  wind_mph: 8,
+  start: at(22, 31),
+  finish: at(98, 31),
+  rocks: [],
+  anchors: [Bolt { seat: :start, limit: 300 }, Bolt { seat: :finish, limit: 300 }],
+  flags: [at(60, 43)],
+}
+
+pub table Flaw  | reason: Str {
+  name          | "A name has to have 1 to 30 characters."
+  supply        | "The supply has to be 50 to 400 ft."
+  wind          | "The wind can be up to 50 mph either way."
+  limit         | "An anchor has to hold 50 to 1,000 lb."
+  start         | "A has to lie 15 to 40 ft across, and 20 to 60 ft down."
+  finish        | "B has to lie 80 to 105 ft across, and 20 to 60 ft down."
+  rock_count    | "A crossing can have up to six rocks besides its peaks."
+  flag_count    | "A crossing has to have one to six flags."
+  near_edge     | "Tips and flags have to be at least 5 ft inside the picture."
+  stray_flag    | "Every flag has to be right of A and left of B."
+  loose_anchor  | "A and B have to be on their peaks, and any other anchor on a rock."
+  close_anchors | "Anchors have to be at least 5 ft apart."
+}
+
+pub fn Layout.has(self, seat: Seat) -> Bool {
+  if seat is :rock(index) { index < @rocks.size } else { true }
+}
+
+pub fn Layout.place_of(self, seat: Seat) -> Place {
+  require @has(seat)
+
+  match seat {
+    :start => @start
+    :finish => @finish
+    :rock(index) => @rocks[index].tip
+  }
+}
+
+fn Place.is_well_inside(self) -> Bool { 5 <= @x <= 115 and 5 <= @y <= 70 }
+
+fn Place.is_close_to(self, other: Place) -> Bool {
+  (across, down) = (other.x - @x, other.y - @y)
+  across * across + down * down < 25
+}
+
+// Fails with a limit that the layout breaks, if there is one.
+pub fn Layout.check(self) {
+  if not (50 <= @supply <= 400) { fail Flaw.supply }
+  if not (-50 <= @wind_mph <= 50) { fail Flaw.wind }
+  if not @anchors.all(anchor => 50 <= anchor.limit <= 1000) { fail Flaw.limit }
+  if not (15 <= @start.x <= 40 and 20 <= @start.y <= 60) { fail Flaw.start }
+  if not (80 <= @finish.x <= 105 and 20 <= @finish.y <= 60) { fail Flaw.finish }
+  if @rocks.size > max_rocks { fail Flaw.rock_count }
+  if not (1 <= @flags.size <= max_flags) { fail Flaw.flag_count }
+  if not @rocks.all(rock => rock.tip.is_well_inside()) { fail Flaw.near_edge }
+  if not @flags.all(flag => @start.x < flag.x < @finish.x) { fail Flaw.stray_flag }
+  if not @flags.all(flag => flag.is_well_inside()) { fail Flaw.near_edge }
+  @check_anchors()
+}
+
+fn Layout.check_anchors(self) {
+  has_ends = @anchors.size >= 2 and @anchors[0].seat == :start and @anchors[1].seat == :finish
+  if not has_ends or not @anchors.all(anchor => @has(anchor.seat)) { fail Flaw.loose_anchor }
+  for index, anchor in @anchors {
+    place = @place_of(anchor.seat)
+    if @anchors[..index].any(earlier => @place_of(earlier.seat).is_close_to(place)) {
+      fail Flaw.close_anchors
+    }
+  }
+}
+
+// The flags' indexes in the order of their numbers: from left to right, and then downward.
+pub fn Layout.flag_order(self) -> List<Size> {
+  indexes: List<Size> = List.filled_by(@flags.size, index => index)
+  indexes.sorted_by(index => (@flags[index].x, @flags[index].y))
+}
+
+fn Crag.rock(self) -> Rock {
+  match @shape {
+    :spire => terrain.needle(@tip.vector())
+    :horn => terrain.horn(@tip.vector())
+  }
+}
+
+// The level that's played on a layout that has passed its check.
+pub fn Layout.level(self) -> Level {
+  // Each summit is where First Light's is, measured from its anchor.
+  (left, right) = (@start.vector(), @finish.vector())
+  peaks = [
+    terrain.peak(left, left + xy(-15.0, -16.0)),
+    terrain.peak(right, right + xy(15.0, -20.0)),
+  ]
+  Level {
+    supply: @supply,
+    wind_mph: @wind_mph,
+    anchors: @anchors.map(it => Anchor { position: @place_of(it.seat).vector(), limit: it.limit }),
+    flags: @flag_order().map(index => @flags[index].vector()),
+    rocks: peaks + @rocks.map(crag => crag.rock()),
+  }
+}
