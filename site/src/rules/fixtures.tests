@@ -42,6 +42,8 @@ pub fn step_at(feet: Vector) -> Step {
 
 pub fn rope(from: Point, to: Point, feet: rig.Feet) -> Rope { Rope { from, to, feet } }
 
+pub fn cut_list(plan: Rig) -> List<Text> { plan.ropes.map(it => "{it.label()} {it.feet}") }
+
 // Two flags with a spire between them, under two horns that carry C and D.
 pub const horns = Layout {
   ..layout.first_light,

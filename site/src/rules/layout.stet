@@ -49,6 +49,7 @@ pub const first_light = Layout {
 pub table Flaw  | reason: Str {
   name          | "A name has to have 1 to 30 characters."
   supply        | "The supply has to be 50 to 400 ft."
+  below_cut | "The supply can't be less than what's cut. Shorten or remove a rope first."
   wind          | "The wind can be up to 50 mph either way."
   limit         | "An anchor has to hold 50 to 1,000 lb."
   start         | "A has to lie 15 to 40 ft across, and 20 to 60 ft down."
@@ -73,6 +74,10 @@ pub fn Layout.place_of(self, seat: Seat) -> Place {
     :finish => @finish
     :rock(index) => @rocks[index].tip
   }
+}
+
+pub fn Layout.anchor_on(self, rock: Size) -> Size? {
+  @anchors.find_where(anchor => anchor.seat == :rock(rock))
 }
 
 fn Place.is_well_inside(self) -> Bool { 5 <= @x <= 115 and 5 <= @y <= 70 }

@@ -261,6 +261,27 @@ pub fn Rig.remove(edit self, index: Size) {
   @untie_if_idle(rope.to)
 }
 
+// Removes each of an anchor's ropes, from the top down. Later anchors then move up a letter.
+pub fn Rig.remove_anchor(edit self, anchor: u8) {
+  while @ropes.find_where(rope => rope.touches(:anchor(anchor))) is some(index) { @remove(index) }
+  @ropes = @ropes.map(rope => {
+    Rope { ..rope, from: rope.from.without(anchor), to: rope.to.without(anchor) }
+  })
+}
+
+// What a point is called once another anchor has gone.
+fn Point.without(self, gone: u8) -> Point {
+  if self is :anchor(index) and index > gone { :anchor(index - 1) } else { self }
+}
+
+// Returns false, and changes nothing, if more than that has been cut.
+pub fn Rig.resupply(edit self, supply: Size) -> Bool {
+  cut = @used()
+  if supply < cut { return false }
+  self = Rig { ..self, supply, left: supply - cut }
+  true
+}
+
 fn Rig.gather_fallen(edit self) {
   claim @supply == old @supply and @left >= old @left
 

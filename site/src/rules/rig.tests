@@ -1,6 +1,6 @@
-const high = Point.anchor(2)
+import ./fixtures { cut_list }
 
-fn cut_list(rig: Rig) -> List<Text> { rig.ropes.map(rope => "{rope.label()} {rope.feet}") }
+const high = Point.anchor(2)
 
 // A line of 80 ft, with a rope of 25 ft tied 30 ft along it.
 fn lifted_line(supply: Size = 120) -> Rig {

@@ -1,0 +1,64 @@
+// The changes that a setter can make to a layout, and what they do to the rig that's on it.
+import ./layout { Bolt, Crag, Flaw, Layout, Place, Seat }
+import ./rig { Rig }
+
+const new_anchor_pounds = 300
+
+// Something that has a place.
+pub type Part = seat(Seat) | flag(Size)
+
+pub type Edit =
+  | supply(Int)
+  | wind(Int)
+  | limit(anchor: Size, pounds: Int)
+  | move(Part, Place)
+  | add_rock(Crag)
+  | remove_rock(Size)
+  | add_anchor(rock: Size)
+  | remove_anchor(rock: Size)
+  | add_flag(Place)
+  | remove_flag(Size)
+
+// Returns the layout and its rig after an edit, or fails with the reason that it's refused.
+pub fn apply(take layout: Layout, take plan: Rig, change: Edit) -> (Layout, Rig) {
+  if uprooted(layout, change) is some(anchor) {
+    layout.anchors.remove(anchor)
+    plan.remove_anchor(u8(anchor))
+  }
+
+  match change {
+    :supply(feet) => layout.supply = feet
+    :wind(mph) => layout.wind_mph = mph
+    :limit(anchor, pounds) => layout.anchors[anchor].limit = pounds
+    :move(:seat(:start), place) => layout.start = place
+    :move(:seat(:finish), place) => layout.finish = place
+    :move(:seat(:rock(rock)), place) => layout.rocks[rock].tip = place
+    :move(:flag(flag), place) => layout.flags[flag] = place
+    :add_rock(crag) => layout.rocks.push(crag)
+    :remove_rock(rock) => {
+      layout.rocks.remove(rock)
+      layout.anchors = layout.anchors.map(it => Bolt { ..it, seat: without(it.seat, rock) })
+    }
+    :add_anchor(rock) => layout.anchors.push(Bolt { seat: :rock(rock), limit: new_anchor_pounds })
+    :remove_anchor(_) => {}
+    :add_flag(place) => layout.flags.push(place)
+    :remove_flag(flag) => layout.flags.remove(flag)
+  }
+
+  layout.check()
+  if not plan.resupply(layout.supply) { fail Flaw.below_cut }
+  (layout, plan)
+}
+
+// The anchor that an edit takes away, if any.
+fn uprooted(layout: Layout, change: Edit) -> Size? {
+  match change {
+    :remove_rock(rock) | :remove_anchor(rock) => layout.anchor_on(rock)
+    else => none
+  }
+}
+
+// What a seat is called once another rock has gone.
+fn without(seat: Seat, gone: Size) -> Seat {
+  if seat is :rock(index) and index > gone { :rock(index - 1) } else { seat }
+}
