@@ -47,6 +47,7 @@ pub const first_light = Layout {
 }
 
 pub table Flaw  | reason: Str {
+  locked | "A crossing from a link can't be edited."
   name          | "A name has to have 1 to 30 characters."
   supply        | "The supply has to be 50 to 400 ft."
   below_cut | "The supply can't be less than what's cut. Shorten or remove a rope first."

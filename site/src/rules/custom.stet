@@ -1,0 +1,91 @@
+// A crossing that a player has set, with the rig that's on it and the win that sets its star.
+import ./crossing
+import ./edits { Edit }
+import ./layout { Flaw, Layout }
+import ./level { Level }
+import ./rig { Rig }
+
+// A friend got the crossing from a link. A setter's best is the star.
+pub type Role = setter | friend(best: Int?)
+
+pub type Custom {
+  pub readonly name: Text,
+  pub readonly layout: Layout,
+  pub readonly plan: Rig,
+  pub readonly star: Rig?,
+  pub readonly role: Role,
+}
+
+pub fn check_name(name: Str) {
+  if not (1 <= name.char_count() <= 30) { fail Flaw.name }
+}
+
+pub fn gets_across(layout: Layout, plan: Rig) -> Bool {
+  crossing.attempt(layout.level(), plan)?.verdict.outcome == :crossed
+}
+
+pub fn Custom.new(name: Str) -> Custom {
+  check_name(name)
+  plan = Rig(layout.first_light.supply)
+  Custom { name, layout: layout.first_light, plan, star: none, role: :setter }
+}
+
+pub fn Custom.best(self) -> Int? {
+  if @role is :friend(best) { best } else { @star?.used() }
+}
+
+pub fn Custom.level(self) -> Level {
+  unwon = Level {
+    ..@layout.level(),
+    name: @name,
+    brief: "Get her across it as it stands, and you can share it.",
+  }
+
+  star = @star else return unwon
+  Level {
+    ..unwon,
+    brief: if @role == :setter {
+      "It's ready to share. Any edit but renaming will withdraw its star."
+    } else {
+      "This one came from a link. It can be won, star and all."
+    },
+    hint: "The setter got her across on {star.ropes.size.with_noun("rope", "ropes")}, "
+      + "with {star.used()} ft cut.",
+    par: star.used(),
+    sample_rig: star.ropes,
+  }
+}
+
+pub fn Custom.rerig(edit self, plan: Rig) {
+  require plan.supply == @layout.supply
+
+  @plan = plan
+}
+
+pub fn Custom.rename(edit self, name: Str) {
+  if @role != :setter { fail Flaw.locked }
+  check_name(name)
+  @name = name
+}
+
+pub fn Custom.apply(edit self, change: Edit) {
+  if @role != :setter { fail Flaw.locked }
+  (edited, plan) = edits.apply(@layout, @plan, change)
+  if edited != @layout { self = Custom { ..self, layout: edited, plan, star: none } }
+}
+
+// She has been sent along the rig. That counts only if it gets her across, on less rope than
+// before.
+pub fn Custom.record_crossing(edit self) {
+  if @best() is some(best) and best <= @plan.used() { return }
+  if not gets_across(@layout, @plan) { return }
+  if @role == :setter { @star = @plan } else { @role = :friend(@plan.used()) }
+}
+
+// A win isn't a step that Undo takes back. So a step that leaves the layout alone keeps the wins of
+// the crossing that it replaces, and one that changes the layout brings back that layout's own.
+pub fn Custom.keep_wins_of(edit self, replaced: Custom) {
+  if @layout == replaced.layout {
+    self = Custom { ..self, star: replaced.star, role: replaced.role }
+  }
+}

@@ -1,0 +1,73 @@
+import ./fixtures { rope }
+import ./layout { Crag, at }
+import ./rig { Feet, Rope, finish, start }
+
+pub fn send(edit custom: Custom, ropes: [Rope]) {
+  custom.rerig(custom.level().rig_of(ropes))
+  custom.record_crossing()
+}
+
+// A new crossing, once she has been sent along lines of these lengths.
+pub fn crossed_on(lengths: [Feet]) -> Custom {
+  var custom = Custom("Mine")
+  for feet in lengths { send(edit custom, [rope(start, finish, feet)]) }
+  custom
+}
+
+fn star_after(lengths: [Feet]) -> Int? {
+  custom = crossed_on(lengths)
+  expect custom.best() == custom.level().par
+  expect custom.level().sample_rig.first()?.feet == custom.level().par
+  custom.level().par
+}
+
+// A line of 76 ft overloads A, and one of 80 misses the flag.
+test star_after {
+  []           => none
+  [76, 80]     => none
+  [83]         => 83
+  [83, 81, 83] => 81
+  [83, 80]     => 83
+}
+
+test "of two wins on equal rope, the earlier is the hint's rig" {
+  var custom = crossed_on([81])
+  send(edit custom, [rope(finish, start, 81)])
+  expect custom.level().sample_rig == [rope(start, finish, 81)]
+}
+
+test "any edit withdraws the star, even if its rig would still win" {
+  var custom = crossed_on([81])
+  custom.apply(
+    each(
+      Edit.supply(101),
+      :wind(7),
+      :limit(0, 301),
+      :add_flag(at(60, 43)),
+      :move(:flag(0), at(61, 43)),
+      :add_rock(Crag { shape: :horn, tip: at(5, 5) }),
+    )
+  )
+  expect custom.best() is none and custom.level().par is none
+  expect custom.level().hint == "" and custom.level().sample_rig == []
+}
+
+test "a new name, a refused edit or one that changes nothing leaves the star" {
+  var custom = crossed_on([81])
+  custom.apply(:wind(8))
+  expect custom.apply(:wind(51)) fails Flaw.wind
+  expect custom.rename(each("", "é".repeat(31))) fails Flaw.name
+  expect custom == crossed_on([81])
+  custom.rename(each("x", "é".repeat(30)))
+  expect custom.best() == 81
+}
+
+test "an earlier step takes a later win only if it has the same layout" {
+  var same = crossed_on([83]), windier = crossed_on([])
+  windier.apply(:wind(9))
+  same.keep_wins_of(crossed_on([81]))
+  windier.keep_wins_of(same)
+  expect same.best() == 81 and same.plan.used() == 83 and windier.best() is none
+  same.keep_wins_of(windier)
+  expect same.best() == 81
+}
