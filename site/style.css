@@ -39,6 +39,9 @@ button { touch-action: manipulation }
 
 .levels { margin-inline-start: auto; gap: 0.25rem; border: none; box-shadow: none }
 .levels [role=tab] { justify-content: center; gap: 0.15rem; min-width: 2.75rem; padding-inline: 0.25rem }
+.my-crossings { display: flex }
+.shelf p { padding: 0.4rem 0.5rem; color: var(--muted-foreground) }
+.shelf small { margin-inline-start: auto; white-space: nowrap }
 .starred { color: var(--gold); fill: var(--gold) }
 .crossed { color: var(--green) }
 
@@ -114,8 +117,12 @@ aside td button.icon { width: 1.6rem; min-width: 0; height: 1.6rem; min-height: 
 .briefing { display: grid; gap: 0.4rem }
 .briefing header { display: flex; align-items: center; justify-content: space-between }
 .briefing h2 { font-size: 1.3rem }
+.app h2, .shelf span { overflow-wrap: anywhere }
 .facts { display: flex; flex-wrap: wrap; gap: 0.1rem 0.8rem; color: var(--muted-foreground); font-size: 0.8rem }
 .facts span { display: flex; align-items: center; gap: 0.25rem }
+
+.crossing-tools { display: flex; align-items: center; gap: 0.5rem }
+.crossing-tools .icon { margin-inline-start: auto }
 
 .supply p { display: flex; justify-content: space-between; align-items: baseline; color: var(--muted-foreground); font-size: 0.8rem }
 .supply b { color: var(--foreground); font-size: 0.95rem }
@@ -161,6 +168,7 @@ aside td button.icon { width: 1.6rem; min-width: 0; height: 1.6rem; min-height: 
   .extras { margin-inline-start: auto }
   .app > header { padding-block: 0.5rem }
   .levels { order: 1; width: 100%; gap: 0 }
+  .my-crossings { order: 2; width: 100%; justify-content: space-between; margin-top: 0.25rem }
   .levels [role=tab] { flex: 1; min-width: 0 }
   aside { contain: none; min-height: 0 }
   aside td button.icon { width: 2.4rem; height: 2.4rem }

@@ -5,6 +5,7 @@ import widgets/toasts
 import widgets/tooltips
 import ./game
 import ./keys
+import ./shelf
 import ./sound
 import ./views/briefing { Briefing, LevelTabs }
 import ./views/controls { Controls }
@@ -12,6 +13,7 @@ import ./views/dock { Dock }
 import ./views/help { Help }
 import ./views/icon_button { IconButton }
 import ./views/ledger { AnchorTable, RopeTable, Supply }
+import ./views/my_crossings { CrossingTools, MyCrossings }
 import ./views/stage { Stage }
 import ./views/tie_form { TieForm }
 
@@ -23,11 +25,15 @@ claim before game.replace_ropes(ropes) {
     or dialog.confirm returned true
 }
 
+// Nor is one of their crossings deleted.
+claim before shelf.remove(_) { dialog.confirm returned true }
+
 view Page() {
   <div class="app dark" on.keydown={keys.press(event)}>
     <header>
       <h1><Icon name={icons.mountain_snow}/>"A Web Between Peaks"</h1>
       <LevelTabs/>
+      <MyCrossings/>
       <div class="extras"><SoundSwitch/><Help/></div>
     </header>
     <main>
@@ -39,6 +45,7 @@ view Page() {
         </div>
         <aside>
           <Briefing/>
+          if game.own is not none { <CrossingTools/> }
           <Supply/>
           <RopeTable/>
           <AnchorTable/>

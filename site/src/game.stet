@@ -3,20 +3,42 @@ import extra/undo
 import widgets/toasts
 import ./progress
 import ./rules/aim { Grip }
+import ./rules/custom { Custom }
 import ./rules/levels
 import ./rules/report
 import ./rules/rig { Point, Refusal, Rig, Rope }
+import ./shelf
 import ./sound
 import ./walk
 
 pub type Selection = rope(Size) | knot(Point)
 
-pub var level_index: Size = progress.last_open()
-pub var plan = saved_rig(progress.last_open())
-pub var selection: Selection? = none
-pub var history = undo.History<Rig>.new()
+// One of the eight levels with its rig, or one of the player's own crossings.
+pub type Work = built_in(index: Size, Rig) | custom(id: Text, Custom)
 
-pub live level = levels.all[@level_index]
+fn Work.keep_wins_of(edit self, other: Work) {
+  if edit self is :custom(_, mine) and other is :custom(_, theirs) { mine.keep_wins_of(theirs) }
+}
+
+var work = saved_work(progress.last_open())
+pub var selection: Selection? = none
+pub var history = undo.History<Work>.new()
+
+pub live level_index: Size? = if @work is :built_in(index, _) { index } else { none }
+pub live own: Custom? = if @work is :custom(_, crossing) { crossing } else { none }
+pub live open_id: Text = if @work is :custom(id, _) { id } else { @level.name }
+
+pub live level = match @work {
+  :built_in(index, _) => levels.all[index]
+  :custom(_, crossing) => crossing.level()
+}
+
+pub live plan = match @work {
+  :built_in(_, rig) => rig
+  :custom(_, crossing) => crossing.plan
+}
+
+pub live best = if @own is some(crossing) { crossing.best() } else { progress.best_on(@level) }
 
 // Makes a change to the rig, or tells the player why it can't be made.
 fn change(make_change: fn(edit Rig) fails Refusal) -> ignorable Bool {
@@ -26,30 +48,44 @@ fn change(make_change: fn(edit Rig) fails Refusal) -> ignorable Bool {
     return false
   }
 
-  if changed != @plan { @history.record(@plan) }
-  adopt(changed)
+  var rerigged = copy @work
+  match edit rerigged {
+    :built_in(_, rig) => rig = changed
+    :custom(_, crossing) => crossing.rerig(changed)
+  }
+
+  take_step(rerigged)
   true
 }
 
+fn take_step(changed: Work) {
+  if changed != @work { @history.record(@work) }
+  adopt(changed)
+}
+
 // Every change ends a walk, since the walk was on the old rig.
-fn adopt(changed: Rig) {
+fn adopt(take changed: Work) {
   walk.return_to_rigging()
-  @plan = changed
+  changed.keep_wins_of(@work)
+  @work = changed
 
   // If the new web won't settle, the panic comes here, and undoes the change before it's saved.
   _ = walk.shown
-  progress.save_ropes(@level, changed.ropes)
+  match @work {
+    :built_in(_, rig) => progress.save_ropes(@level, rig.ropes)
+    :custom(id, crossing) => shelf.save(id, crossing)
+  }
 }
 
 pub fn undo_change() {
-  var earlier = copy @plan
+  var earlier = copy @work
   if not @history.undo(edit earlier) { return }
   @selection = none
   adopt(earlier)
 }
 
 pub fn redo_change() {
-  var later = copy @plan
+  var later = copy @work
   if not @history.redo(edit later) { return }
   @selection = none
   adopt(later)
@@ -96,24 +132,45 @@ pub fn replace_ropes(ropes: [Rope]) {
   walk.reset()
 }
 
-pub fn open(index: Size) {
-  if index == @level_index { return }
-  @level_index = index
-  progress.save_open(@level)
-  load()
+pub fn record_crossing() {
+  if edit @work is :custom(_, crossing) { crossing.record_crossing() }
+  match @work {
+    :built_in(index, rig) => progress.save_crossing(levels.all[index], rig.used())
+    :custom(id, crossing) => shelf.save(id, crossing)
+  }
+}
+
+pub fn open_level(index: Size) { open(levels.all[index].name) }
+
+pub fn open(id: Str) {
+  if id == @open_id { return }
+  load(saved_work(id))
+  progress.save_open(@open_id)
+}
+
+// The player's own crossings are read a moment after the page opens.
+task reopen {
+  run while not shelf.is_loading
+
+  if shelf.find(progress.last_open()) is not none { open(progress.last_open()) }
 }
 
 // Otherwise, a change or an undo here would overwrite what the other tab has built.
 pub fn follow_other_tab() {
-  if saved_rig(@level_index) != @plan { load() }
+  theirs = saved_work(@open_id)
+  @work.keep_wins_of(theirs)
+  if theirs != @work { load(theirs) }
 }
 
-fn saved_rig(index: Size) -> Rig {
-  levels.all[index].rig_of(progress.ropes_on(levels.all[index]))
+// The first level stands in for a crossing that isn't there.
+fn saved_work(id: Str) -> Work {
+  if shelf.find(id) is some(crossing) { return :custom(id, crossing) }
+  index = levels.all.find_where(it => it.name == id) else 0
+  :built_in(index, levels.all[index].rig_of(progress.ropes_on(levels.all[index])))
 }
 
-fn load() {
-  @plan = saved_rig(@level_index)
+fn load(saved: Work) {
+  @work = saved
   @history.clear()
   @selection = none
   walk.reset()

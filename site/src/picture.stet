@@ -18,11 +18,11 @@ import ./walk
 
 // The scenery is slow to draw, so it's kept until the level or the canvas's size changes.
 pub fn paint_scenery(canvas: HTMLCanvasElement) {
-  var painted = (game.level_index, 0.0)
+  var painted = (game.level, 0.0)
   loop {
-    wanted = (game.level_index, F64(canvas.client_width) * window.device_pixel_ratio)
+    wanted = (game.level, F64(canvas.client_width) * window.device_pixel_ratio)
     if wanted != painted and Pen.fresh(canvas) is some(pen) {
-      scenery.draw(pen, game.level, game.level_index)
+      scenery.draw(pen, game.level, game.level_index else 0)
     }
 
     painted = wanted

@@ -3,10 +3,10 @@ import json { Json }
 import storage
 import ./game
 import ./rules/level { Level }
-import ./rules/levels
 import ./rules/rig { Rope }
 
-// `best` has the least rope that each level has been crossed on.
+// `open` is a level's name, or the id of one of the player's own crossings. `best` has the least
+// rope that each level has been crossed on.
 data Progress {
   open: Text = "",
   ropes: Map<Text, List<Rope>> = Map(),
@@ -17,15 +17,15 @@ Progress is Json
 
 live saved = storage.slot("progress", Progress {}, on.outside_change: game.follow_other_tab())
 
-pub fn last_open() -> Size {
-  levels.all.find_where(level => level.name == @saved.value.open) else 0
-}
-
+pub fn last_open() -> Text { @saved.value.open }
 pub fn ropes_on(level: Level) -> List<Rope> { @saved.value.ropes.get(level.name) else [] }
 pub fn best_on(level: Level) -> Int? { @saved.value.best.get(level.name) }
-pub fn has_star(level: Level) -> Bool { best_on(level) is some(feet) and level.par is some(par) and feet <= par }
 
-pub fn save_open(level: Level) { @saved.change(it => it.open = level.name) }
+pub fn has_star(level: Level) -> Bool {
+  best_on(level) is some(feet) and level.par is some(par) and feet <= par
+}
+
+pub fn save_open(id: Str) { @saved.change(it => it.open = id) }
 pub fn save_ropes(level: Level, ropes: [Rope]) { @saved.change(it => it.ropes[level.name] = ropes) }
 
 pub fn save_crossing(level: Level, feet: Int) {

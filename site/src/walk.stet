@@ -1,6 +1,5 @@
 // Plays back the crossing of the rig that's being built.
 import ./game
-import ./progress
 import ./rules/aim
 import ./rules/crossing
 import ./rules/verdict
@@ -95,5 +94,5 @@ fn stride(seconds: F64) {
   if @step < ending.last { return }
   @phase = :ended
   sound.announce(ending.outcome)
-  if ending.outcome == :crossed { progress.save_crossing(game.level, game.plan.used()) }
+  if ending.outcome == :crossed { game.record_crossing() }
 }

@@ -58,7 +58,9 @@ fn facet_corner(column: Int, row: Int) -> Vector {
 fn draw_snow(pen: Pen, rock: Rock, light: Color) {
   summit = rock.outline.min_by(corner => corner.y) else return
   depth = 7.5 - summit.y / 7.0
-  if depth < 1.0 { return }
+
+  // A horn's top is out of the picture.
+  if depth < 1.0 or summit.y < 0.0 { return }
   var cap: List<Vector> = [summit + xy(10.0, -1.0), summit + xy(-10.0, -1.0)]
   for i in -20..=20 {
     cap.push(summit + xy(F64(i) / 2.0, depth * (1.0 + crags(summit.x + F64(i) / 2.5, 3) * 0.6)))

@@ -27,7 +27,8 @@ pub fn draw(pen: Pen, level: Level, level_index: Size) {
   hour = Hour.all[level_index % Hour.all.size]
   draw_sky(pen, hour)
   for depth in 0..range_count { draw_range(pen, hour, depth, level_index * 40 + depth * 7) }
-  is_under_arch = level.rocks.any(rock => rock.contains(xy(width / 2.0, 0.0)))
+  is_under_arch =
+    level.rocks.any(rock => rock.contains(xy(0.0, 0.0)) and rock.contains(xy(width, 0.0)))
   if not is_under_arch { flags.draw_garland(pen, level) }
   flags.draw_cords(pen, level)
   for rock in level.rocks {

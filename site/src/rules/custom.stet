@@ -1,12 +1,14 @@
 // A crossing that a player has set, with the rig that's on it and the win that sets its star.
+import json { Json }
 import ./crossing
 import ./edits { Edit }
 import ./layout { Flaw, Layout }
 import ./level { Level }
-import ./rig { Rig }
+import ./rig { Rig, Rope }
 
 // A friend got the crossing from a link. A setter's best is the star.
 pub type Role = setter | friend(best: Int?)
+pub Role is Json
 
 pub type Custom {
   pub readonly name: Text,
@@ -16,7 +18,7 @@ pub type Custom {
   pub readonly role: Role,
 }
 
-pub fn check_name(name: Str) {
+fn check_name(name: Str) {
   if not (1 <= name.char_count() <= 30) { fail Flaw.name }
 }
 
@@ -88,4 +90,32 @@ pub fn Custom.keep_wins_of(edit self, replaced: Custom) {
   if @layout == replaced.layout {
     self = Custom { ..self, star: replaced.star, role: replaced.role }
   }
+}
+
+// What the browser keeps of a crossing. There are no `star_ropes` until it has a star.
+pub data Saved is Json {
+  name: Text,
+  layout: Layout,
+  ropes: List<Rope>,
+  star_ropes: List<Rope>,
+  role: Role,
+}
+
+pub fn Custom.saved(self) -> Saved {
+  star_ropes = @star?.ropes else []
+  Saved { name: @name, layout: @layout, ropes: @plan.ropes, star_ropes, role: @role }
+}
+
+pub fn Saved.check(self) {
+  check_name(@name)
+  @layout.check()
+}
+
+// Saved text may have been changed, so the star is kept only if its rig still gets her across.
+pub fn Saved.restore(self) -> Custom {
+  @check()
+  bare = @layout.level()
+  winner = bare.rig_of(@star_ropes)
+  star = if gets_across(@layout, winner) { some(winner) } else { none }
+  Custom { name: @name, layout: @layout, plan: bare.rig_of(@ropes), star, role: @role }
 }

@@ -71,3 +71,13 @@ test "an earlier step takes a later win only if it has the same layout" {
   same.keep_wins_of(windier)
   expect same.best() == 81
 }
+
+test "a crossing is restored as it was saved, but not with a star that can't be won" {
+  expect crossed_on([]).saved().restore() == crossed_on([])
+  var saved = crossed_on([81, 90]).saved()
+  expect saved.restore() == crossed_on([81, 90])
+  saved.layout.anchors[0].limit = 170
+  expect saved.restore().star is none
+  saved.layout.anchors[0].limit = 0
+  expect saved.restore() fails Flaw.limit
+}

@@ -60,6 +60,8 @@ pub const horns = Layout {
 
 // These get her across there.
 pub const horns_ropes: List<Rope> = [
-  rope(start, :knot(1), 46), rope(:knot(1), finish, 46), rope(high, :knot(1), 24),
+  rope(start, :knot(1), 46),
+  rope(:knot(1), finish, 46),
+  rope(high, :knot(1), 24),
   rope(:anchor(3), :knot(1), 26),
 ]

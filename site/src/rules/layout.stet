@@ -47,10 +47,10 @@ pub const first_light = Layout {
 }
 
 pub table Flaw  | reason: Str {
-  locked | "A crossing from a link can't be edited."
+  locked        | "A crossing from a link can't be edited."
   name          | "A name has to have 1 to 30 characters."
   supply        | "The supply has to be 50 to 400 ft."
-  below_cut | "The supply can't be less than what's cut. Shorten or remove a rope first."
+  below_cut     | "The supply can't be less than what's cut. Shorten or remove a rope first."
   wind          | "The wind can be up to 50 mph either way."
   limit         | "An anchor has to hold 50 to 1,000 lb."
   start         | "A has to lie 15 to 40 ft across, and 20 to 60 ft down."

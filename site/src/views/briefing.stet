@@ -7,7 +7,7 @@ import ../progress
 import ../rules/levels
 import ../rules/web
 
-const level_indexes: List<Size> = List.filled_by(levels.all.size, index => index)
+const level_indexes: List<Size?> = List.filled_by(levels.all.size, index => some(index))
 
 pub view LevelTabs() {
   <tabs.Tabs
@@ -16,9 +16,10 @@ pub view LevelTabs() {
     aria-label="Crossings"
     items={level_indexes}
     selected={game.level_index}
-    on.select={game.open(value)}
+    on.select={game.open_level(value else return)}
   >
-    view label(index) {
+    view label(tab) {
+      index = tab else return
       "{index + 1}"
       if progress.has_star(levels.all[index]) {
         <Icon name={icons.star} class="starred"/><span class="sr-only">"starred"</span>
@@ -31,20 +32,29 @@ pub view LevelTabs() {
 
 pub view Briefing() {
   var shows_hint = false
+  live has_hint = game.level.par is not none
+
+  task close_hint {
+    restart on game.open_id, @has_hint
+
+    @shows_hint = false
+  }
 
   <section class="briefing">
     <header>
       <h2>{game.level.name}</h2>
-      <button class="ghost small" on.click={@shows_hint = true}>
-        <Icon name={icons.lightbulb}/>"Hint"
-      </button>
+      if @has_hint {
+        <button class="ghost small" on.click={@shows_hint = true}>
+          <Icon name={icons.lightbulb}/>"Hint"
+        </button>
+      }
     </header>
     <p>{game.level.brief}</p>
     <p class="facts">
       <span><Icon name={icons.person_standing}/>"{web.walker_pounds.to_fixed(0)} lb"</span>
       <span><Icon name={icons.wind}/>{wind_text(game.level.wind_mph)}</span>
       if game.level.par is some(par) { <span><Icon name={icons.star}/>"{par} ft or less"</span> }
-      if progress.best_on(game.level) is some(feet) {
+      if game.best is some(feet) {
         <span class="crossed"><Icon name={icons.check}/>"Your best is {feet} ft"</span>
       }
     </p>
@@ -57,7 +67,7 @@ fn wind_text(mph: Int) -> Text { "{mph.abs()} mph {if mph < 0 { "←" } else { "
 action show_sample_rig() {
   skip if running
 
-  sample = copy game.level.sample_rig
+  (id, sample) = (copy game.open_id, copy game.level.sample_rig)
   if not game.plan.ropes.is_empty() and game.plan.ropes != sample {
     detail = "Undo will bring yours back, but only until you leave this level or reload the page."
     agrees = await dialog.confirm(
@@ -67,7 +77,9 @@ action show_sample_rig() {
       decline: "Keep mine",
       is_destructive: true,
     )
-    if not agrees { return }
+
+    // The crossing may have been edited, deleted or left while they thought it over.
+    if not agrees or game.open_id != id or game.level.sample_rig != sample { return }
   }
 
   game.replace_ropes(sample)

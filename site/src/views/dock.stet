@@ -53,11 +53,15 @@ view Ending(crossing: Crossing) {
   live written = report.write(game.level, game.plan, crossing)
 
   <hgroup><h3>{@written.title}</h3><p>{@written.detail}</p></hgroup>
-  if walk.outcome == :crossed and game.level_index + 1 < levels.all.size {
-    <button class="primary" on.click={game.open(game.level_index + 1)}>
+  if walk.outcome == :crossed and game.level_index is some(index) { <Onward index={index}/> }
+}
+
+view Onward(index: Size) {
+  if index + 1 < levels.all.size {
+    <button class="primary" on.click={game.open_level(index + 1)}>
       "Next crossing"<Icon name={icons.arrow_right}/>
     </button>
-  } else if walk.outcome == :crossed {
+  } else {
     stars = levels.all.count(level => progress.has_star(level))
     <b class="starred">"That's the last peak. You have {stars} of {levels.all.size} stars."</b>
   }
