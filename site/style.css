@@ -28,7 +28,8 @@
   font-variant-numeric: tabular-nums;
 }
 
-.app > header { display: flex; flex-wrap: wrap; align-items: center; gap: 0 1.5rem; min-height: 3.5rem }
+.app > header { display: flex; align-items: center; gap: 0 0.75rem; min-height: 3.5rem }
+.app > header > :not(.levels) { flex: none }
 .app :is(h1, h2, h3) { margin: 0; font-family: var(--font-heading) }
 h1 { display: flex; align-items: center; gap: 0.5rem; font-size: 1.4rem }
 h1 svg { color: var(--gold) }
@@ -38,7 +39,7 @@ button { touch-action: manipulation }
 .play { display: grid; grid-template-columns: minmax(0, 1fr); gap: 0.6rem; align-content: start }
 
 .levels { margin-inline-start: auto; gap: 0.25rem; border: none; box-shadow: none }
-.levels [role=tab] { justify-content: center; gap: 0.15rem; min-width: 2.75rem; padding-inline: 0.25rem }
+.levels [role=tab] { justify-content: center; gap: 0.15rem; flex: initial; width: 2.75rem; padding-inline: 0.25rem }
 .my-crossings { display: flex }
 .shelf p { padding: 0.4rem 0.5rem; color: var(--muted-foreground) }
 .shelf small { margin-inline-start: auto; white-space: nowrap }
@@ -106,7 +107,7 @@ aside {
 
 aside > * { flex: none }
 aside table { font-size: 0.875rem }
-aside :is(#ropes, #anchors, table, thead, tr, th, td) { background: transparent; box-shadow: none }
+aside :is(#ropes, #anchors, .places, table, thead, tr, th, td) { background: transparent; box-shadow: none }
 #ropes th:nth-child(2) { text-align: center }
 
 /* The pull takes the spare room, so that the buttons stay put as its figure changes. */
@@ -121,6 +122,8 @@ aside td button.icon { width: 1.6rem; min-width: 0; height: 1.6rem; min-height: 
 .facts { display: flex; flex-wrap: wrap; gap: 0.1rem 0.8rem; color: var(--muted-foreground); font-size: 0.8rem }
 .facts span { display: flex; align-items: center; gap: 0.25rem }
 
+/* A typed edit can withdraw the star as the next press begins, which mustn't move what's pressed. */
+aside:has(.crossing-tools) .briefing { min-height: 8rem; align-content: start }
 .crossing-tools { display: flex; align-items: center; gap: 0.5rem }
 .crossing-tools .icon { margin-inline-start: auto }
 
@@ -150,6 +153,24 @@ aside td button.icon { width: 1.6rem; min-width: 0; height: 1.6rem; min-height: 
 .tie-form form { display: grid; grid-template-columns: 1fr 1fr auto; gap: 0.3rem }
 .tie-form select { width: 100%; min-width: 0 }
 
+.editor { display: grid; grid-template-columns: minmax(0, 1fr); gap: 0.75rem; outline: none }
+.editor label { gap: 0.1rem; color: var(--muted-foreground); font-size: 0.8rem }
+.editor :is(input, select) { width: 100%; min-width: 0 }
+.editor form { display: grid; grid-template-columns: 1.3fr 1fr 1fr auto; gap: 0.3rem }
+.editor form button { align-self: end }
+.settings { display: grid; grid-template-columns: 1fr 1fr; gap: 0.4rem }
+.settings > :first-child { grid-column: 1 / -1 }
+.places :is(th, td) { padding-inline: 0.2rem }
+.places th { text-align: start }
+.places th:first-child { width: 100% }
+.places th:last-child { min-width: 5.5rem }
+.places :is(input, .anchor-switch) { height: 1.6rem; min-height: 0; padding: 0 0.3rem }
+.places input { width: 3.6rem }
+.places td:last-child input { width: 100% }
+.places button { vertical-align: middle }
+.anchor-switch { width: 2.8rem; gap: 0.15rem }
+.anchor-switch[aria-pressed=true] { border-color: var(--gold); color: var(--gold) }
+
 .app dialog h2 { margin-bottom: 0.75rem; font-size: 1.3rem }
 .help { width: 38rem }
 .help h2 { outline: none }
@@ -161,7 +182,7 @@ aside td button.icon { width: 1.6rem; min-width: 0; height: 1.6rem; min-height: 
   .controls .go { order: -2; flex: 1 1 55% }
   .history { order: -1 }
   h1 { font-size: 1.2rem }
-  .app > header { column-gap: 0 }
+  .app > header { flex-wrap: wrap; column-gap: 0 }
 
   /* The words below it change, and mustn't move its buttons from under a finger. */
   .adjuster { order: -1 }
@@ -172,4 +193,5 @@ aside td button.icon { width: 1.6rem; min-width: 0; height: 1.6rem; min-height: 
   .levels [role=tab] { flex: 1; min-width: 0 }
   aside { contain: none; min-height: 0 }
   aside td button.icon { width: 2.4rem; height: 2.4rem }
+  .places :is(input, .anchor-switch) { height: 2.2rem }
 }

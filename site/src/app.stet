@@ -10,6 +10,7 @@ import ./sound
 import ./views/briefing { Briefing, LevelTabs }
 import ./views/controls { Controls }
 import ./views/dock { Dock }
+import ./views/editor { Editor }
 import ./views/help { Help }
 import ./views/icon_button { IconButton }
 import ./views/ledger { AnchorTable, RopeTable, Supply }
@@ -47,9 +48,13 @@ view Page() {
           <Briefing/>
           if game.own is not none { <CrossingTools/> }
           <Supply/>
-          <RopeTable/>
-          <AnchorTable/>
-          <TieForm/>
+          if game.is_editing and game.own is some(crossing) {
+            <Editor name={crossing.name} layout={crossing.layout}/>
+          } else {
+            <RopeTable/>
+            <AnchorTable/>
+            <TieForm/>
+          }
         </aside>
       </tabs.Panel>
     </main>

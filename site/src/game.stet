@@ -1,9 +1,12 @@
 // The level that's open and the rig that's being built on it.
+import unicode
 import extra/undo
 import widgets/toasts
 import ./progress
 import ./rules/aim { Grip }
 import ./rules/custom { Custom }
+import ./rules/edits { Edit }
+import ./rules/layout { Flaw }
 import ./rules/levels
 import ./rules/report
 import ./rules/rig { Point, Refusal, Rig, Rope }
@@ -22,6 +25,7 @@ fn Work.keep_wins_of(edit self, other: Work) {
 
 var work = saved_work(progress.last_open())
 pub var selection: Selection? = none
+pub var is_editing = false
 pub var history = undo.History<Work>.new()
 
 pub live level_index: Size? = if @work is :built_in(index, _) { index } else { none }
@@ -56,6 +60,26 @@ fn change(make_change: fn(edit Rig) fails Refusal) -> ignorable Bool {
 
   take_step(rerigged)
   true
+}
+
+// Makes a change to the player's own crossing, or tells them why it can't be made.
+fn change_own(make_change: fn(edit Custom) fails Flaw) {
+  var changed = @own else return
+  make_change(edit changed) catch flaw {
+    toasts.show(flaw.reason, kind: :warning)
+    return
+  }
+
+  take_step(:custom(@open_id, changed))
+}
+
+pub fn apply(change: Edit) { change_own(it => it.apply(change)) }
+pub fn rename(name: Str) { change_own(it => it.rename(unicode.trim(name))) }
+
+pub fn set_editing(is_on: Bool) {
+  @is_editing = is_on
+  @selection = none
+  walk.return_to_rigging()
 }
 
 fn take_step(changed: Work) {
@@ -170,6 +194,7 @@ fn saved_work(id: Str) -> Work {
 }
 
 fn load(saved: Work) {
+  if not (saved is :custom(id, _) and id == @open_id) { @is_editing = false }
   @work = saved
   @history.clear()
   @selection = none

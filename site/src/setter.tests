@@ -13,8 +13,15 @@ pub fn open_new() -> BrowserTab {
 // Ties a line between A and B, where they are at first.
 pub fn tie_line(tab: BrowserTab, feet: Int) {
   player.drag(tab, player.anchor_a, player.anchor_b)
-  for _ in 0..(feet - 76) / 5 { tab.click("Lengthen by 5 ft") }
-  for _ in 0..(feet - 76) % 5 { tab.click("Lengthen by 1 ft") }
+  adjust_to(tab, feet)
+}
+
+// Brings the selected rope to this length.
+pub fn adjust_to(tab: BrowserTab, feet: Int) {
+  now = tab.texts(css(".adjuster b"))[0].cut(' ').0.to_int() else panic("a rope is selected")
+  verb = if now < feet { "Lengthen" } else { "Shorten" }
+  for _ in 0..(feet - now).abs() / 5 { tab.click("{verb} by 5 ft") }
+  for _ in 0..(feet - now).abs() % 5 { tab.click("{verb} by 1 ft") }
 }
 
 // The star, the best and the hint's button, as far as there are any.
@@ -39,4 +46,34 @@ pub fn listed(tab: BrowserTab) -> List<Text> {
 pub fn choose_mine(tab: BrowserTab, number: Int) {
   tab.click("My crossings")
   tab.click(css(".shelf button:nth-of-type({number})"))
+}
+
+// Types in one of the editor's fields, and presses Enter.
+pub fn set(tab: BrowserTab, field: Str, text: Str) {
+  tab.type(field, text)
+  tab.press("enter")
+}
+
+pub fn add(tab: BrowserTab, kind: Str, x: Int, y: Int) {
+  tab.type("New", kind)
+  tab.type("Across", "{x}")
+  set(tab, "Down", "{y}")
+}
+
+pub fn place(tab: BrowserTab, name: Str) -> Text {
+  "({tab.value("{name} across")}, {tab.value("{name} down")})"
+}
+
+// Switches to rigging, and reads each rope's name and length.
+pub fn cut_list(tab: BrowserTab) -> Text {
+  tab.click("Rig")
+  tab.texts(css("#ropes b, #ropes .stepper")).join(" ")
+}
+
+// A new crossing that has been won on 81 ft.
+pub fn open_won() -> BrowserTab {
+  tab = open_new()
+  tie_line(tab, 81)
+  player.cross(tab)
+  tab
 }

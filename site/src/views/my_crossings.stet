@@ -54,6 +54,12 @@ action delete_crossing() {
 
 pub view CrossingTools() {
   <div class="crossing-tools">
+    if game.own?.role == :setter {
+      <div class="segmented" role="group" aria-label="Rig or edit">
+        <button aria-pressed={not game.is_editing} on.click={game.set_editing(false)}>"Rig"</button>
+        <button aria-pressed={game.is_editing} on.click={game.set_editing(true)}>"Edit"</button>
+      </div>
+    }
     <IconButton icon={icons.trash_2} label="Delete this crossing" on.click={delete_crossing()}/>
   </div>
 }

@@ -1,0 +1,150 @@
+import test_tabs { css, wait }
+import ../player { anchors, choose_level, cross, dock, ropes, supply }
+import ../setter {
+  add, awards, choose_mine, cut_list, open_new, open_won, place, set, starred_at, tie_line, title,
+}
+import ../shelf { file_of }
+
+with test_tabs
+
+test "an edit withdraws the star and Undo brings it back, while a new name changes nothing else" {
+  set_time_limit(120s)
+  tab = open_won()
+  for _ in 0..2 { tab.click("Lengthen A–B") }
+  tab.click("Edit")
+  set(tab, "Name", " First Light ")
+  expect tab.value("Name") == "First Light" and awards(tab) == starred_at(81)
+  set(tab, "A holds", "170")
+  expect awards(tab) == []
+  cross(tab)
+  expect dock(tab) == [
+    "Anchor A was overloaded",
+    "It took 171 lb, and holds 170 lb. She stood 18 ft along the rope from anchor A to anchor B.",
+  ]
+  tab.click("Undo")
+  expect tab.value("A holds") == "300" and awards(tab) == starred_at(81)
+  set(tab, "B across", "104")
+  cross(tab)
+  expect dock(tab)[1].starts_with("It took 306 lb, and holds 300 lb. She stood 15 ft along")
+  expect cut_list(tab) == "A–B 83 ft"
+  choose_level(tab, 1)
+  expect ropes(tab) == [] and awards(tab) == ["81 ft or less", "Hint"]
+}
+
+test "a refused edit says why, and changes nothing" {
+  set_time_limit(120s)
+  tab = open_new()
+  tie_line(tab, 83)
+  tab.click("Edit")
+  set(tab, "Supply, ft", "83")
+  expect supply(tab) == "83 ft cut + 0 ft left = 83 ft supply"
+  add(tab, "flag", 40, 20)
+  cross(tab)
+  saved = tab.stored_file(file_of(tab))
+  for (field, text, reason) in [
+    ("Supply, ft", "82", "The supply can't be less than what's cut."),
+    ("A across", "40", "Every flag has to be right of A and left of B."),
+    ("Wind, mph →", "51", "The wind can be up to 50 mph either way."),
+    ("Name", "  ", "A name has to have 1 to 30 characters."),
+    ("B holds", "170.5", "B holds: "),
+  ] {
+    before = tab.value(field)
+    tab.type(field, text)
+    tab.press("tab")
+    expect tab.screen().contains(reason) and tab.value(field) == before
+  }
+
+  wait(10s)
+  add(tab, "flag", 98, 40)
+  expect tab.is_visible("Every flag has to be right of A and left of B.")
+  add(tab, "flag", 60, 71)
+  expect tab.is_visible("Tips and flags have to be at least 5 ft inside the picture.")
+  expect place(tab, "Flag 1") == "(40, 20)" and dock(tab)[1].ends_with("passed below flag 1.")
+  expect tab.stored_file(file_of(tab)) == saved
+}
+
+test "removing a horn takes its rope and moves D up a letter, and one Undo brings it all back" {
+  set_time_limit(180s)
+  tab = open_new()
+  tab.click("Edit")
+  set(tab, "Supply, ft", "160")
+  for (kind, x, y) in [
+    ("flag", 41, 39), ("flag", 79, 39), ("spire", 60, 44), ("horn", 45, 10), ("horn", 75, 10),
+  ] {
+    add(tab, kind, x, y)
+  }
+
+  for button in ["Remove Flag 2", "Anchor on Horn 2", "Anchor on Horn 3"] { tab.click(button) }
+  set(tab, "D holds", "250")
+  tab.click("Rig")
+  tie_line(tab, 92)
+  tab.click("Tie without dragging")
+  for (from, to) in [("anchor C", "46 ft along A–B"), ("anchor D", "knot 1")] {
+    tab.type("From", from)
+    tab.type("To", to)
+    tab.click("Tie")
+    setter.adjust_to(tab, if from == "anchor C" { 24 } else { 26 })
+  }
+
+  cross(tab)
+  expect awards(tab) == starred_at(142)
+  for button in ["Edit", "Remove Horn 2"] { tab.click(button) }
+  expect place(tab, "C") == "(75, 10)" and tab.value("C holds") == "250" and awards(tab) == []
+  expect cut_list(tab) == "A–1 46 ft 1–B 46 ft C–1 26 ft"
+  expect supply(tab) == "118 ft cut + 42 ft left = 160 ft supply"
+  tab.click("Undo")
+  for _ in 0..2 {
+    expect cut_list(tab) == "A–1 46 ft 1–B 46 ft C–1 24 ft D–1 26 ft"
+    tab.click("Edit")
+    expect place(tab, "Horn 2") == "(45, 10)" and awards(tab) == starred_at(142)
+    tab.reload()
+  }
+}
+
+test "Undo and Redo go through edits and rigging in order, and each layout has its own star" {
+  set_time_limit(120s)
+  tab = open_won()
+  tab.click("Edit")
+  set(tab, "Wind, mph →", "-3")
+  for button in ["Rig", "Lengthen A–B"] { tab.click(button) }
+  cross(tab)
+  for (button, feet, wind, star) in [
+    ("Undo", 81, "3 mph ←", 82), ("Undo", 81, "8 mph →", 81), ("Undo", 76, "8 mph →", 81),
+    ("Redo", 81, "8 mph →", 81), ("Redo", 81, "3 mph ←", 82), ("Redo", 82, "3 mph ←", 82),
+  ] {
+    tab.click(button)
+    expect ropes(tab) == ["A–B {feet} ft slack"] and tab.is_visible(wind)
+    expect awards(tab) == starred_at(star)
+  }
+}
+
+test "an edit calls her back, so that a walk which began before it wins nothing" {
+  set_time_limit(120s)
+  tab = open_new()
+  tie_line(tab, 81)
+  for button in ["Edit", "Send her across"] { tab.click(button) }
+  set(tab, "A holds", "301")
+  wait(8s)
+  expect awards(tab) == [] and tab.is_visible("0 of 81 ft")
+}
+
+test "a flag keeps the focus as the keys move it past another" {
+  tab = open_new()
+  tab.click("Edit")
+  add(tab, "flag", 59, 20)
+  tab.focus("Flag 1 across")
+  for _ in 0..3 { tab.press("up") }
+  expect place(tab, "Flag 1") == "(60, 43)" and place(tab, "Flag 2") == "(62, 20)"
+  for _ in 0..4 { tab.press("down") }
+  expect place(tab, "Flag 1") == "(58, 20)" and place(tab, "Flag 2") == "(60, 43)"
+}
+
+test "the editor fits a phone, with the longest name" {
+  tab = open_new()
+  tab.click("Edit")
+  set(tab, "Name", "W".repeat(30))
+  add(tab, "spire", 115, 70)
+  tab.click("Anchor on Spire 1")
+  tab.resize(each(360, 897), 740)
+  expect not tab.overflows_horizontally(css("html, aside, .places, .levels"))
+}
