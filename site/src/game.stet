@@ -2,6 +2,7 @@
 import unicode
 import extra/undo
 import widgets/toasts
+import ./pointer
 import ./progress
 import ./rules/aim { Grip }
 import ./rules/custom { Custom }
@@ -79,6 +80,7 @@ pub fn rename(name: Str) { change_own(it => it.rename(unicode.trim(name))) }
 pub fn set_editing(is_on: Bool) {
   @is_editing = is_on
   @selection = none
+  pointer.cancel()
   walk.return_to_rigging()
 }
 
@@ -194,7 +196,7 @@ fn saved_work(id: Str) -> Work {
 }
 
 fn load(saved: Work) {
-  if not (saved is :custom(id, _) and id == @open_id) { @is_editing = false }
+  if not (saved is :custom(id, _) and id == @open_id) { set_editing(false) }
   @work = saved
   @history.clear()
   @selection = none

@@ -126,6 +126,8 @@ fn draw_selection(pen: Pen, shown: Web) {
 }
 
 fn draw_pointer(pen: Pen, time: F64) {
+  for handle in pointer.handles { guides.draw_hold(pen, handle.place.vector()) }
+  if pointer.carried() is some((from, to)) { guides.draw_move(pen, from.place, to.place) }
   if pointer.hovered is some(grip) { guides.draw_hold(pen, grip.position) }
   if pointer.new_rope() is some((from, to)) {
     guides.draw_new_rope(pen, from, to, aim.feet_between(from, to), game.plan.left)

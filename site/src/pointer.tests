@@ -1,5 +1,6 @@
-import test_tabs { BrowserTab, open_tab, wait }
+import test_tabs { BrowserTab, css, open_tab, wait }
 import ./player { anchor_a, anchor_b, canvas, color_at, pixels, point }
+import ./setter { place }
 
 with test_tabs
 
@@ -80,4 +81,51 @@ test "no gesture that ends during a walk changes anything or is complained of" {
       }
     }
   }
+}
+
+test "while editing, a drag moves a place by whole feet, as one step, and ties nothing" {
+  set_time_limit(120s)
+  tab = setter.open_new()
+  tab.click("Edit")
+  setter.add(tab, "horn", 45, 10)
+  for (name, from, to, dropped) in [
+    ("A", anchor_a, (30.2, 39.8), "(30, 40)"),
+    ("B", (99.0, 32.0), (100.0, 32.0), "(99, 31)"),
+    ("Horn 1", (45.0, 10.0), (70.0, 20.0), "(70, 20)"),
+    ("Flag 1", (60.0, 43.0), (50.0, 60.0), "(50, 60)"),
+  ] {
+    before = place(tab, name)
+    player.drag(tab, from, to)
+    expect place(tab, name) == dropped
+    tab.click("Undo")
+    expect place(tab, name) == before
+  }
+
+  player.drag(tab, anchor_a, anchor_b)
+  expect tab.is_visible("A has to lie 15 to 40 ft across, and 20 to 60 ft down.")
+  player.drag(tab, (40.0, 60.0), anchor_b)
+  expect tab.is_visible("Drag A, B, a rock's tip or a flag.")
+  expect place(tab, "A") == "(22, 31)" and shows_ropes(tab, "0 ropes")
+}
+
+// The sky is bright that near the horizon, and rock is dark.
+fn shows_rock(tab: BrowserTab, x: F64, y: F64) -> Bool {
+  wait(1s)
+  tab.color_at(css("canvas:first-child"), pixels(tab, x), pixels(tab, y)).r < 100
+}
+
+test "rock is painted where it's dropped, and Escape leaves it where it was" {
+  set_time_limit(120s)
+  tab = setter.open_new()
+  tab.click("Edit")
+  setter.add(tab, "horn", 70, 10)
+  point(tab, anchor_a)
+  tab.pointer_down()
+  point(tab, (40.0, 31.0))
+  tab.press("escape")
+  tab.pointer_up()
+  expect not shows_rock(tab, 27.0, 35.0) and not shows_rock(tab, 70.0, 35.0)
+  player.drag(tab, anchor_a, (40.0, 31.0))
+  player.drag(tab, (70.0, 10.0), (70.0, 50.0))
+  expect shows_rock(tab, 27.0, 35.0) and shows_rock(tab, 70.0, 35.0)
 }

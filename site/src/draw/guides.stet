@@ -1,5 +1,6 @@
 // Marks that help with rigging, and aren't part of the scene.
 import ../rules/crossing { Crossing }
+import ../rules/layout { Place }
 import ../rules/level { Level }
 import ../rules/vector { Vector, xy }
 import ./color { red, white }
@@ -15,6 +16,12 @@ pub fn draw_new_rope(pen: Pen, from: Vector, to: Vector, feet: Int, left: Int) {
   pen.line([from, to], tone.css(), 2.5 * pen.pixel)
   label = if feet > left { "{feet} ft, with only {left} left" } else { "{feet} ft" }
   pen.tag(label, from.toward(to, 0.5) - xy(0.0, 18.0 * pen.pixel), tone)
+}
+
+pub fn draw_move(pen: Pen, from: Place, to: Place) {
+  pen.dashes([from.vector(), to.vector()], white.css(opacity: 0.7), 2.0 * pen.pixel, 0.1, 1.0)
+  draw_hold(pen, to.vector())
+  pen.tag("{to.x} across, {to.y} down", to.vector() - xy(0.0, 34.0 * pen.pixel), white)
 }
 
 // Acts out the first drag, over and over.

@@ -28,6 +28,8 @@ pub view Dock() {
 fn advice() -> Text {
   if walk.phase == :walking {
     "She has touched {flag_count(walk.touched)}."
+  } else if game.is_editing {
+    "Drag A, B, a rock's tip or a flag, or type its place in feet. Switch to Rig to tie ropes."
   } else if walk.forecast is none {
     warning = if game.plan.spans_gap() { ", and can't pass another anchor" } else { "" }
     "She needs a line from A to B{warning}. Drag between anchors, knots and ropes to tie one."

@@ -11,7 +11,7 @@ pub view Stage() {
       id="web"
       role="img"
       aria-label="Two peaks, with {game.plan.ropes.size.with_noun("rope", "ropes")} between them"
-      class.grabbable={pointer.hovered is not none}
+      class.grabbable={pointer.hovered is not none or pointer.hovered_handle is not none}
       on.mount={await picture.paint_action(element)}
       on.pointerdown={pointer.press(event)}
       on.pointermove={pointer.move(event)}
