@@ -119,3 +119,23 @@ pub fn Saved.restore(self) -> Custom {
   star = if gets_across(@layout, winner) { some(winner) } else { none }
   Custom { name: @name, layout: @layout, plan: bare.rig_of(@ropes), star, role: @role }
 }
+
+// What a link holds: the crossing, its star's length and the rig that earned it.
+pub data Shared is Json { name: Text, layout: Layout, star: Int, ropes: List<Rope> }
+
+pub fn Custom.shared(self) -> Shared? {
+  star = try @star
+  Shared { name: @name, layout: @layout, star: star.used(), ropes: star.ropes }
+}
+
+// Anyone can write a link, so its rig is tried before it's believed.
+pub fn Shared.accept(self) -> Custom {
+  check_name(@name)
+  @layout.check()
+  star = @layout.level().rig_of(@ropes)
+  if star.ropes != @ropes or star.used() != @star or not gets_across(@layout, star) {
+    fail Flaw.unwon
+  }
+
+  Custom { name: @name, layout: @layout, plan: Rig(@layout.supply), star, role: :friend(none) }
+}

@@ -46,6 +46,7 @@ pub const first_light = Layout {
   flags: [at(60, 43)],
 }
 
+// Why an edit or a link is refused.
 pub table Flaw  | reason: Str {
   locked        | "A crossing from a link can't be edited."
   name          | "A name has to have 1 to 30 characters."
@@ -61,6 +62,8 @@ pub table Flaw  | reason: Str {
   stray_flag    | "Every flag has to be right of A and left of B."
   loose_anchor  | "A and B have to be on their peaks, and any other anchor on a rock."
   close_anchors | "Anchors have to be at least 5 ft apart."
+  damaged | "It's damaged, or was cut short."
+  unwon | "Its rig doesn't get her across on the star's length."
 }
 
 pub fn Layout.has(self, seat: Seat) -> Bool {

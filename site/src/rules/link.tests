@@ -1,0 +1,72 @@
+import ./custom { Saved, crossed_on, send }
+import ./fixtures { horns, horns_ropes, rope }
+import ./layout { at }
+import ./level { Level }
+import ./rig { finish, start }
+
+// A new crossing that has been won on 81 ft.
+pub fn won_on_81() -> Shared {
+  crossed_on([83, 81, 83]).shared() else panic("it has a star")
+}
+
+test "there's nothing to share until she's across" { expect crossed_on([76]).shared() is none }
+
+test "the friend plays the setter's level, with an empty rig and no best" {
+  name = each("x", `"<é>" \ #?%&`, "🏔".repeat(30))
+  sent = Saved {
+    name,
+    layout: horns,
+    ropes: horns_ropes,
+    star_ropes: horns_ropes,
+    role: :setter,
+  }.restore()
+
+  got = open(write(sent.shared() else panic("it has a star")))
+  expect got.level() == Level { ..sent.level(), brief: got.level().brief }
+  expect got.level().par == 142 and got.plan.left == 160 and got.best() is none
+}
+
+test "a friend can't edit it, and their wins set only their best" {
+  link = write(crossed_on([83]).shared() else panic("it has a star"))
+  var got = open(link)
+  expect got.rename("Ours") fails Flaw.locked
+  expect got.apply(:wind(0)) fails Flaw.locked
+  for feet in [80, 82, 81, 83] { send(edit got, [rope(start, finish, feet)]) }
+  expect got.best() == 81 and got.level().par == 83 and got.shared().map(write) == link
+  expect got.saved().restore() == got
+}
+
+test "a link is refused wherever it's cut off, and whichever character is changed" {
+  link = write(won_on_81())
+  for index in 0..link.size {
+    other = if link[index] == 'a' { "b" } else { "a" }
+    expect open(link[..index]) fails Flaw.damaged
+    expect open(link[..index] + other + link[index + 1..]) fails Flaw.damaged
+  }
+}
+
+fn expect_refused(reason: Flaw, alter: fn(edit Shared)) {
+  var shared = won_on_81()
+  alter(edit shared)
+  expect open(write(shared)) fails found and found == reason
+}
+
+test "so is a well-formed one that breaks a limit, or can't be won on its star's length" {
+  expect_refused(:unwon, it => it.layout.anchors[0].limit = 170)
+  for feet in [80, 82, 0] { expect_refused(:unwon, it => it.star = feet) }
+  expect_refused(:supply, it => it.layout.supply = 401)
+  expect_refused(:unwon, it => it.layout.supply = 80)
+  expect_refused(:unwon, it => it.layout.flags.push(at(40, 20)))
+  expect_refused(:flag_count, it => it.layout.flags = [])
+  expect_refused(:loose_anchor, it => it.layout.anchors = [])
+  expect_refused(:name, it => it.name = "x".repeat(31))
+  expect_refused(:unwon, it => (it.star, it.ropes) = (0, []))
+  expect_refused(:unwon, it => it.ropes.push(rope(:knot(1), :knot(2), 1)))
+  expect_refused(:unwon, it => it.ropes.push(rope(start, :anchor(255), Int.max_value())))
+}
+
+test "numbers in a link are whole" {
+  contents = json.encode(won_on_81())
+  expect open(seal(contents)) succeeds
+  expect open(seal(contents.replace(each(":22", ":81", ":300"), ":81.5"))) fails Flaw.damaged
+}
