@@ -28,6 +28,10 @@ pub view Help() {
         "She takes the shortest way by rope from A to B, and never passes another anchor. "
         "Ropes pull but never push, and a dashed one is slack and carries nothing."
       </p>
+      <p>
+        "“New crossing” lets you set one of your own. Get her across it, and you can copy its link "
+        "for a friend."
+      </p>
       <shortcuts.Sheet class="wide-only" commands={keys.commands}/>
       <footer><button class="primary" on.click={@is_open = false}>"Got it"</button></footer>
     </dialog.Dialog>

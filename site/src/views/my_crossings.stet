@@ -7,6 +7,7 @@ import ../game
 import ../rules/custom { Custom }
 import ../shelf
 import ./icon_button { IconButton }
+import ./sharing { CopyLink }
 
 fn add_crossing() {
   id = page.uuid()
@@ -60,6 +61,7 @@ pub view CrossingTools() {
         <button aria-pressed={game.is_editing} on.click={game.set_editing(true)}>"Edit"</button>
       </div>
     }
+    <CopyLink/>
     <IconButton icon={icons.trash_2} label="Delete this crossing" on.click={delete_crossing()}/>
   </div>
 }

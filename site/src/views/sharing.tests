@@ -1,0 +1,98 @@
+import test_tabs { BrowserTab, css, open_tab, wait }
+import ../player { anchors, cross, ropes, supply }
+import ../rules/link { won_on_81 }
+import ../setter { awards, choose_mine, listed, open_won, set, starred_at, title }
+import ../shelf { file_of }
+
+with test_tabs
+
+const not_yet = "Get her across this crossing as it stands, and then you can copy its link."
+
+// Presses "Copy link", and returns the address that it copied, without the site.
+fn copied_link(tab: BrowserTab) -> Text? {
+  tab.set_clipboard("")
+  tab.click("Copy link")
+  address = try tab.copied()
+  if not address.starts_with("http") { return none }
+  "/#{try address.cut_text("/#").1}"
+}
+
+fn open_as_friend(address: Str) -> BrowserTab {
+  tab = open_tab(address, browser: "friend")
+  tab.set_frame_rate(4)
+  tab
+}
+
+test "there's a link only while she has been got across the crossing as it stands" {
+  set_time_limit(120s)
+  tab = setter.open_new()
+  setter.tie_line(tab, 81)
+  expect copied_link(tab) is none and tab.is_visible(not_yet)
+  cross(tab)
+  tab.click("Edit")
+  set(tab, "Name", "Mine")
+  expect copied_link(tab) == "/#{link.write(won_on_81())}" and not tab.is_visible(not_yet)
+  set(tab, "A holds", "170")
+  expect copied_link(tab) is none and tab.is_visible(not_yet)
+  tab.click("Undo")
+  expect copied_link(tab) == "/#{link.write(won_on_81())}"
+}
+
+test "a friend gets the crossing once, to play but not to edit" {
+  set_time_limit(120s)
+  address = copied_link(open_won()) else panic("it has a star")
+  tab = open_as_friend(address)
+  expect supply(tab) == "0 ft cut + 100 ft left = 100 ft supply" and tab.is_visible("8 mph →")
+  expect anchors(tab) == ["A 0 lb 300 lb", "B 0 lb 300 lb"]
+  expect awards(tab) == ["81 ft or less", "Hint"] and not tab.is_visible("Edit")
+  for button in ["Hint", "Show me a rig that works"] { tab.click(button) }
+  player.choose_level(tab, 2)
+  tab.visit(address)
+  for again in [tab, open_as_friend(address)] {
+    expect ropes(again) == ["A–B 81 ft slack"] and listed(again) == ["My crossing 1"]
+  }
+
+  cross(tab)
+  tab.reload()
+  expect awards(tab) == starred_at(81) and copied_link(tab) == address
+  for button in ["Delete this crossing", "Delete it"] { tab.click(button) }
+  tab.reload()
+  expect listed(tab) == ["There are none yet."]
+}
+
+test "the setter's own link adds a second crossing of that name, and leaves the first alone" {
+  set_time_limit(120s)
+  tab = open_won()
+  tab.click("Edit")
+  tab.visit(copied_link(tab) else panic("it has a star"))
+  expect tab.is_visible("No rope is cut yet.") and awards(tab) == ["81 ft or less", "Hint"]
+  expect listed(tab) == ["My crossing 1", "My crossing 1"]
+  setter.tie_line(tab, 77)
+  choose_mine(tab, 1)
+  expect ropes(tab) == ["A–B 81 ft slack"] and awards(tab) == starred_at(81)
+}
+
+test "a link that's refused says why, and what's saved stays as it was" {
+  set_time_limit(120s)
+  tab = setter.open_new()
+  setter.tie_line(tab, 77)
+  saved = (tab.stored(:local, "progress"), tab.stored_file(file_of(tab)))
+  whole = link.write(won_on_81())
+  var weak = won_on_81(), thrifty = won_on_81(), ample = won_on_81()
+  weak.layout.anchors[0].limit = 170
+  thrifty.star = 80
+  ample.layout.supply = 401
+  for (text, reason) in [
+    ("{whole[..whole.size / 2]}", "It's damaged, or was cut short."),
+    ("%ff%", "It's damaged, or was cut short."),
+    (link.write(weak), "Its rig doesn't get her across on the star's length."),
+    (link.write(thrifty), "Its rig doesn't get her across on the star's length."),
+    (link.write(ample), "The supply has to be 50 to 400 ft."),
+  ] {
+    tab.visit("/#{text}")
+    expect tab.is_visible("That link was refused. {reason}") and ropes(tab) == ["A–B 77 ft slack"]
+    tab.reload()
+    expect listed(tab) == ["My crossing 1"] and tab.count(css(".toast")) == 0
+    expect (tab.stored(:local, "progress"), tab.stored_file(file_of(tab))) == saved
+  }
+}
