@@ -1,6 +1,7 @@
 import random
 import ./fixtures { cut_list, ending, horns, horns_ropes, rope }
 import ./layout { at, first_light }
+import ./levels { expect_balance_throughout }
 import ./rig { Hold, Point, Rope, finish, start }
 
 fn line() -> Rig { first_light.level().rig_of([rope(start, finish, 83)]) }
@@ -117,4 +118,16 @@ test "through any edits, ropes stay on their anchors or go as the player would t
     expect edited.level().rig_of(rerigged.ropes) == rerigged
     (layout, plan) = (edited, rerigged)
   }
+}
+
+// Moving an anchor can stretch a rope far more than tying one does.
+test "whatever the setter makes, the ropes hold her in balance" (seed: u32) {
+  var layout = Layout { ..horns, supply: 400 }, dice = random.new(seed)
+  var plan = layout.level().rig_of(horns_ropes)
+  for _ in 0..dice.below(40) {
+    random_tie(edit dice, layout, edit plan)
+    (layout, plan) = apply(layout, plan, random_edit(edit dice, layout)) catch _ { continue }
+  }
+
+  expect_balance_throughout(layout.level(), plan)
 }

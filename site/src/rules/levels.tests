@@ -67,7 +67,7 @@ fn play(level: Level, edit plan: rig.Rig, move: Move) {
 }
 
 // Checks every web that the page can show of a rig: each step, between steps, and after a fall.
-fn expect_balance_throughout(level: Level, plan: rig.Rig) {
+pub fn expect_balance_throughout(level: Level, plan: rig.Rig) {
   expect_balance(level, plan, web.hang(level, plan), none)
   walk = crossing.attempt(level, plan) else return
   expect walk.steps.first()?.web.walker == level.anchors[0].position
