@@ -54,7 +54,10 @@ pub fn handles(layout: Layout) -> List<Handle> {
   for index, place in layout.flags { found.push(Handle { part: :flag(index), place }) }
   found.push(Handle { part: :seat(:start), place: layout.start })
   found.push(Handle { part: :seat(:finish), place: layout.finish })
-  for index, rock in layout.rocks { found.push(Handle { part: :seat(:rock(index)), place: rock.tip }) }
+  for index, rock in layout.rocks {
+    found.push(Handle { part: :seat(:rock(index)), place: rock.tip })
+  }
+
   found
 }
 

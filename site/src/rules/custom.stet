@@ -2,7 +2,7 @@
 import json { Json }
 import ./crossing
 import ./edits { Edit }
-import ./layout { Flaw, Layout }
+import ./layout { Flaw, Layout, is_within_limits }
 import ./level { Level }
 import ./rig { Rig, Rope }
 
@@ -17,6 +17,11 @@ pub type Custom {
   pub readonly star: Rig?,
   pub readonly role: Role,
 }
+  claim 1 <= @name.char_count() <= 30 and is_within_limits(@layout)
+  // The cut lengths and the rope that's left total the supply that the setter chose.
+  claim @plan.ropes.sum(rope => rope.feet) + @plan.left == @layout.supply
+  // The star's rig is cut from that supply, and gets her across the layout as it stands.
+  claim if @star is some(star) { star.supply == @layout.supply and gets_across(@layout, star) }
 
 fn check_name(name: Str) {
   if not (1 <= name.char_count() <= 30) { fail Flaw.name }
@@ -65,12 +70,19 @@ pub fn Custom.rerig(edit self, plan: Rig) {
 }
 
 pub fn Custom.rename(edit self, name: Str) {
+  claim succeeds == (old @role == :setter and 1 <= name.char_count() <= 30)
+  claim if fails { identical(self, old self) } else { self == Custom { ..old self, name } }
+
   if @role != :setter { fail Flaw.locked }
   check_name(name)
   @name = name
 }
 
 pub fn Custom.apply(edit self, change: Edit) {
+  claim if fails { identical(self, old self) } else { old @role == :setter }
+  claim @name == old @name and @role == old @role
+  claim if @layout == old @layout { identical(self, old self) } else { @star is none }
+
   if @role != :setter { fail Flaw.locked }
   (edited, plan) = edits.apply(@layout, @plan, change)
   if edited != @layout { self = Custom { ..self, layout: edited, plan, star: none } }
@@ -79,6 +91,12 @@ pub fn Custom.apply(edit self, change: Edit) {
 // She has been sent along the rig. That counts only if it gets her across, on less rope than
 // before.
 pub fn Custom.record_crossing(edit self) {
+  spec was = old self
+  spec is_least = if was.star is some(star) { was.plan.used() < star.used() }
+  spec sets_star = was.role == :setter and is_least and gets_across(was.layout, was.plan)
+  claim @star == if sets_star { some(@plan) } else { old @star }
+  claim @name == old @name and @layout == old @layout and @plan == old @plan
+
   if @best() is some(best) and best <= @plan.used() { return }
   if not gets_across(@layout, @plan) { return }
   if @role == :setter { @star = @plan } else { @role = :friend(@plan.used()) }
@@ -123,13 +141,29 @@ pub fn Saved.restore(self) -> Custom {
 // What a link holds: the crossing, its star's length and the rig that earned it.
 pub data Shared is Json { name: Text, layout: Layout, star: Int, ropes: List<Rope> }
 
+pub spec fn describes(shared: Shared, custom: Custom) -> Bool {
+  shared.name == custom.name
+    and shared.layout == custom.layout
+    and custom.star is some(star)
+    and shared.ropes == star.ropes
+    and shared.star == shared.ropes.sum(rope => rope.feet)
+}
+
 pub fn Custom.shared(self) -> Shared? {
+  claim (result is none) == (@star is none)
+  claim if result is some(shared) { describes(shared, self) }
+
   star = try @star
   Shared { name: @name, layout: @layout, star: star.used(), ropes: star.ropes }
 }
 
 // Anyone can write a link, so its rig is tried before it's believed.
 pub fn Shared.accept(self) -> Custom {
+  claim if succeeds { describes(self, result) }
+  claim if succeeds {
+    result.plan.ropes.is_empty() and result.role == :friend(none)
+  }
+
   check_name(@name)
   @layout.check()
   star = @layout.level().rig_of(@ropes)

@@ -1,6 +1,6 @@
 // The changes that a setter can make to a layout, and what they do to the rig that's on it.
-import ./layout { Bolt, Crag, Flaw, Layout, Place, Seat }
-import ./rig { Rig }
+import ./layout { Bolt, Crag, Flaw, Layout, Place, Seat, is_within_limits }
+import ./rig { Rig, tied_to }
 
 const new_anchor_pounds = 300
 
@@ -19,8 +19,39 @@ pub type Edit =
   | add_flag(Place)
   | remove_flag(Size)
 
+// The same peak or rock, as it's called after an edit.
+spec fn seat_after(seat: Seat, change: Edit) -> Seat {
+  match (seat, change) {
+    (:rock(index), :remove_rock(gone)) if gone < index => :rock(index - 1)
+    else => seat
+  }
+}
+
 // Returns the layout and its rig after an edit, or fails with the reason that it's refused.
 pub fn apply(take layout: Layout, take plan: Rig, change: Edit) -> (Layout, Rig) {
+  claim if succeeds {
+    is_within_limits(result.0) and result.1.supply == result.0.supply
+  }
+
+  // Unless an anchor goes, every rope keeps its length and its ties, and every anchor its letter.
+  spec anchors = old layout.anchors
+  spec ropes = old plan.ropes
+  claim if succeeds and uprooted(old layout, change) is none {
+    result.1.ropes == ropes and every letter, anchor in anchors {
+      result.0.anchors.get(letter)?.seat == seat_after(anchor.seat, change)
+    }
+  }
+
+  // If one does, the rest stay in order with their limits, and none of them gains a rope.
+  claim if succeeds and uprooted(old layout, change) is some(gone) {
+    result.0.anchors.size == anchors.size - 1 and every letter, anchor in result.0.anchors {
+      was = if letter < gone { letter } else { letter + 1 }
+      anchor.seat == seat_after(anchors[was].seat, change)
+        and anchor.limit == anchors[was].limit
+        and tied_to(result.1.ropes, letter) <= tied_to(ropes, was)
+    }
+  }
+
   if uprooted(layout, change) is some(anchor) {
     layout.anchors.remove(anchor)
     plan.remove_anchor(u8(anchor))

@@ -62,8 +62,8 @@ pub table Flaw  | reason: Str {
   stray_flag    | "Every flag has to be right of A and left of B."
   loose_anchor  | "A and B have to be on their peaks, and any other anchor on a rock."
   close_anchors | "Anchors have to be at least 5 ft apart."
-  damaged | "It's damaged, or was cut short."
-  unwon | "Its rig doesn't get her across on the star's length."
+  damaged       | "It's damaged, or was cut short."
+  unwon         | "Its rig doesn't get her across on the star's length."
 }
 
 pub fn Layout.has(self, seat: Seat) -> Bool {
@@ -91,8 +91,46 @@ fn Place.is_close_to(self, other: Place) -> Bool {
   across * across + down * down < 25
 }
 
+// The picture is 120 ft by 75.
+spec fn feet_inside(place: Place) -> Int {
+  min(min(place.x, 120 - place.x), min(place.y, 75 - place.y))
+}
+
+spec fn are_apart(one: Place, other: Place) -> Bool {
+  (other.x - one.x) * (other.x - one.x) + (other.y - one.y) * (other.y - one.y) >= 5 * 5
+}
+
+spec fn has_sound_anchors(layout: Layout) -> Bool {
+  layout.anchors.get(0)?.seat == Seat.start
+    and layout.anchors.get(1)?.seat == Seat.finish
+    and (every anchor in layout.anchors { layout.has(anchor.seat) })
+    and every index, anchor in layout.anchors {
+      every earlier in 0..index {
+        are_apart(layout.place_of(layout.anchors[earlier].seat), layout.place_of(anchor.seat))
+      }
+    }
+}
+
+pub spec fn is_within_limits(layout: Layout) -> Bool {
+  50 <= layout.supply <= 400
+    and -50 <= layout.wind_mph <= 50
+    and 15 <= layout.start.x <= 40
+    and 80 <= layout.finish.x <= 105
+    and 20 <= layout.start.y <= 60
+    and 20 <= layout.finish.y <= 60
+    and layout.rocks.size <= 6
+    and 1 <= layout.flags.size <= 6
+    and (every anchor in layout.anchors { 50 <= anchor.limit <= 1000 })
+    and (every rock in layout.rocks { feet_inside(rock.tip) >= 5 })
+    and (every flag in layout.flags { feet_inside(flag) >= 5 })
+    and (every flag in layout.flags { layout.start.x < flag.x < layout.finish.x })
+    and has_sound_anchors(layout)
+}
+
 // Fails with a limit that the layout breaks, if there is one.
 pub fn Layout.check(self) {
+  claim succeeds == is_within_limits(self)
+
   if not (50 <= @supply <= 400) { fail Flaw.supply }
   if not (-50 <= @wind_mph <= 50) { fail Flaw.wind }
   if not @anchors.all(anchor => 50 <= anchor.limit <= 1000) { fail Flaw.limit }
@@ -107,6 +145,8 @@ pub fn Layout.check(self) {
 }
 
 fn Layout.check_anchors(self) {
+  claim succeeds == has_sound_anchors(self)
+
   has_ends = @anchors.size >= 2 and @anchors[0].seat == :start and @anchors[1].seat == :finish
   if not has_ends or not @anchors.all(anchor => @has(anchor.seat)) { fail Flaw.loose_anchor }
   for index, anchor in @anchors {

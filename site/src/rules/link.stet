@@ -3,7 +3,7 @@
 import codec
 import json
 import sha256
-import ./custom { Custom, Shared }
+import ./custom { Custom, Shared, describes }
 import ./layout { Flaw }
 
 const fingerprint_size = 32
@@ -13,10 +13,16 @@ pub fn fingerprint(text: [u8]) -> Text { codec.hex(sha256.sha256(text)[..fingerp
 pub fn write(shared: Shared) -> Text { seal(json.encode(shared)) }
 
 pub fn open(text: Str) -> Custom {
-  contents = unseal(text) else fail Flaw.damaged
-  shared = json.try_decode<Shared>(contents) else fail Flaw.damaged
+  claim if succeeds { result.star is not none and result.role == :friend(none) }
+
+  shared = parse(text) else fail Flaw.damaged
   shared.accept()
 }
+
+// A link holds just what was put in it.
+pub proof fn arrives_whole(shared: Shared) { claim parse(write(shared)) == shared }
+
+fn parse(text: Str) -> Shared? { json.try_decode<Shared>(try unseal(text)) }
 
 fn seal(contents: Str) -> Text {
   body = codec.base64_url(contents)

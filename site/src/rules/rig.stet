@@ -249,10 +249,18 @@ pub fn Rig.slide(edit self, knot: Point, feet: Int) {
   @ropes[index + 1].feet = after
 }
 
+// How many ropes are tied to an anchor.
+pub spec fn tied_to(ropes: [Rope], anchor: Int) -> Int {
+  ropes.count(rope => is_anchor(rope.from, anchor) or is_anchor(rope.to, anchor))
+}
+
+spec fn is_anchor(point: Point, anchor: Int) -> Bool { point is :anchor(index) and index == anchor }
+
 // Puts a rope back in the supply, along with any that it leaves with no anchor to hang from.
 pub fn Rig.remove(edit self, index: Size) {
   require index < @ropes.size
   claim @supply == old @supply and @left >= old @left + old @ropes[index].feet
+  claim every anchor: Int { tied_to(@ropes, anchor) <= tied_to(old @ropes, anchor) }
 
   rope = @ropes.remove(index)
   @left += rope.feet
@@ -263,6 +271,13 @@ pub fn Rig.remove(edit self, index: Size) {
 
 // Removes each of an anchor's ropes, from the top down. Later anchors then move up a letter.
 pub fn Rig.remove_anchor(edit self, anchor: u8) {
+  claim @supply == old @supply
+
+  // No anchor is left with more ropes than it had under its old letter.
+  claim every other: Int {
+    tied_to(@ropes, other) <= tied_to(old @ropes, if other < anchor { other } else { other + 1 })
+  }
+
   while @ropes.find_where(rope => rope.touches(:anchor(anchor))) is some(index) { @remove(index) }
   @ropes = @ropes.map(rope => {
     Rope { ..rope, from: rope.from.without(anchor), to: rope.to.without(anchor) }
@@ -276,6 +291,9 @@ fn Point.without(self, gone: u8) -> Point {
 
 // Returns false, and changes nothing, if more than that has been cut.
 pub fn Rig.resupply(edit self, supply: Size) -> Bool {
+  claim result == (supply >= old @ropes.sum(rope => rope.feet))
+  claim if result { @supply == supply and @ropes == old @ropes } else { identical(self, old self) }
+
   cut = @used()
   if supply < cut { return false }
   self = Rig { ..self, supply, left: supply - cut }
@@ -284,6 +302,7 @@ pub fn Rig.resupply(edit self, supply: Size) -> Bool {
 
 fn Rig.gather_fallen(edit self) {
   claim @supply == old @supply and @left >= old @left
+  claim every anchor: Int { tied_to(@ropes, anchor) <= tied_to(old @ropes, anchor) }
 
   var kept = List<Rope>(), fallen = 0
   for at, rope in @ropes {
@@ -321,6 +340,7 @@ fn leads_to(ropes: [Rope], point: Point, is_goal: fn(Point) -> Bool) -> Bool {
 // A knot that no longer ties anything to its rope comes out, and the two sides are one again.
 fn Rig.untie_if_idle(edit self, point: Point) {
   claim @supply == old @supply and @left == old @left
+  claim every anchor: Int { tied_to(@ropes, anchor) <= tied_to(old @ropes, anchor) }
 
   if point is :anchor(_) or @ropes.count(rope => rope.touches(point)) != 2 { return }
   index = @rope_through(point) else return
