@@ -42,6 +42,13 @@ pub fn Custom.best(self) -> Int? {
 }
 
 pub fn Custom.level(self) -> Level {
+  // What's played is the level that the star was won on, with words and the star added.
+  claim identical(
+    Level { ..result, name: "", brief: "", hint: "", par: none, sample_rig: [] },
+    @layout.level(),
+  )
+  claim result.par == @star?.used() and result.sample_rig == (@star?.ropes else [])
+
   unwon = Level {
     ..@layout.level(),
     name: @name,
@@ -82,6 +89,7 @@ pub fn Custom.apply(edit self, change: Edit) {
   claim if fails { identical(self, old self) } else { old @role == :setter }
   claim @name == old @name and @role == old @role
   claim if @layout == old @layout { identical(self, old self) } else { @star is none }
+  claim if change is not :remove_rock(_) | :remove_anchor(_) { @plan.ropes == old @plan.ropes }
 
   if @role != :setter { fail Flaw.locked }
   (edited, plan) = edits.apply(@layout, @plan, change)

@@ -81,8 +81,20 @@ pub fn apply(take layout: Layout, take plan: Rig, change: Edit) -> (Layout, Rig)
   (layout, plan)
 }
 
+spec fn takes(change: Edit, seat: Seat) -> Bool {
+  seat is :rock(rock) and (change == :remove_rock(rock) or change == :remove_anchor(rock))
+}
+
 // The anchor that an edit takes away, if any.
 fn uprooted(layout: Layout, change: Edit) -> Size? {
+  claim if result is some(gone) {
+    layout.anchors.get(gone) is some(anchor) and takes(change, anchor.seat)
+  }
+
+  claim if result is none {
+    every anchor in layout.anchors { not takes(change, anchor.seat) }
+  }
+
   match change {
     :remove_rock(rock) | :remove_anchor(rock) => layout.anchor_on(rock)
     else => none

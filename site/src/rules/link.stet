@@ -13,7 +13,10 @@ pub fn fingerprint(text: [u8]) -> Text { codec.hex(sha256.sha256(text)[..fingerp
 pub fn write(shared: Shared) -> Text { seal(json.encode(shared)) }
 
 pub fn open(text: Str) -> Custom {
-  claim if succeeds { result.star is not none and result.role == :friend(none) }
+  claim if succeeds { parse(text) is some(sent) and describes(sent, result) }
+  claim if succeeds {
+    result.plan.ropes.is_empty() and result.role == :friend(none)
+  }
 
   shared = parse(text) else fail Flaw.damaged
   shared.accept()
