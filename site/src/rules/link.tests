@@ -1,6 +1,6 @@
 import ./custom { Saved, crossed_on, send }
 import ./fixtures { horns, horns_ropes, rope }
-import ./layout { at }
+import ./layout { Bolt, Crag, at }
 import ./level { Level }
 import ./rig { finish, start }
 
@@ -69,4 +69,22 @@ test "numbers in a link are whole" {
   contents = json.encode(won_on_81())
   expect open(seal(contents)) succeeds
   expect open(seal(contents.replace(each(":22", ":81", ":300"), ":81.5"))) fails Flaw.damaged
+}
+
+// Every list is full, and the whole supply is cut, most of it into a tangle that hangs from H.
+pub fn largest() -> Shared {
+  var full = layout.Layout { ..horns, supply: 400, flags: horns.flags + horns.flags + horns.flags }
+  for tip in [at(5, 70), at(115, 5), at(88, 5)] {
+    full.rocks.push(Crag { shape: :horn, tip })
+  }
+
+  for rock in [0, 3, 4, 5] { full.anchors.push(Bolt { seat: :rock(rock), limit: 1000 }) }
+  var plan = full.level().rig_of(horns_ropes)
+  for knot in 2..=12 {
+    plan.add(rope(:anchor(7), :knot(knot), 3))
+    for earlier in 2..knot { plan.add(rope(:knot(earlier), :knot(knot), 4)) }
+  }
+
+  plan.resize(4, 3 + plan.left)
+  Shared { name: "🏔".repeat(30), layout: full, star: 400, ropes: plan.ropes }
 }

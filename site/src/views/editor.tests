@@ -148,3 +148,12 @@ test "the editor fits a phone, with the longest name" {
   tab.resize(each(360, 897), 740)
   expect not tab.overflows_horizontally(css("html, aside, .places, .levels"))
 }
+
+test "the editor survives random use" {
+  set_time_limit(180s)
+  tab = open_won()
+  tab.click("Edit")
+  add(tab, "horn", 45, 10)
+  tab.click("Anchor on Horn 1")
+  tab.run_random_steps(60)
+}

@@ -96,3 +96,12 @@ test "a link that's refused says why, and what's saved stays as it was" {
     expect (tab.stored(:local, "progress"), tab.stored_file(file_of(tab))) == saved
   }
 }
+
+test "the largest crossing goes through a link" {
+  set_time_limit(120s)
+  address = "/#{link.write(link.largest())}"
+  tab = open_as_friend(address)
+  for button in ["Hint", "Show me a rig that works"] { tab.click(button) }
+  expect ropes(tab).size == 70 and anchors(tab).size == 8
+  expect supply(tab) == "400 ft cut + 0 ft left = 400 ft supply" and copied_link(tab) == address
+}
