@@ -8,6 +8,7 @@ import ./rules/rig { Feet, Rig, Rope }
 import ./rules/vector { Vector, xy }
 import ./rules/verdict
 import ./rules/web
+import ./setter
 
 with test_tabs
 
@@ -120,4 +121,14 @@ test "no rope or knot hides a flag's number on Night Web's hint" {
   expect rigged.map(color => color.r) == bare.map(color => color.r)
   expect rigged.all(color => color.b <= 0x66) and rigged.any(color => color.r < 100)
   expect knot == test_tabs.TestColor { r: 255, g: 255, b: 255, a: 255 }
+}
+
+test "an anchor's figures keep off a flag that a setter hangs beside it" {
+  tab = setter.open_new()
+  tab.click("Edit")
+  setter.add(tab, "spire", 40, 30)
+  setter.add(tab, "flag", 40, 26)
+  tab.click("Anchor on Spire 1")
+  wait(1s)
+  expect color_at(tab, 40.9, 26.0).r == 255 and color_at(tab, 40.0, 33.5).a > 200
 }

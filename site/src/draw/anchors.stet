@@ -23,7 +23,14 @@ pub fn draw(pen: Pen, level: Level, loads: [Int]) {
     offset = if index < 2 {
       xy(54.0 * outward, 22.0)
     } else {
-      xy(0.0, 27.0.copysign(center.y - 40.0))
+      // A setter may have hung a flag there, and then they go on the other side.
+      usual = xy(0.0, 27.0.copysign(center.y - 40.0))
+      hides_flag = level.flags.any(flag => {
+        gap = (flag - center) / pen.pixel - usual
+        gap.x.abs() < 55.0 and gap.y.abs() < 18.0
+      })
+
+      if hides_flag { usual * -1.0 } else { usual }
     }
 
     figures = "{load.with_commas()} / {report.pounds(anchor.limit)}"
