@@ -123,7 +123,7 @@ aside td button.icon { width: 1.6rem; min-width: 0; height: 1.6rem; min-height: 
 .facts span { display: flex; align-items: center; gap: 0.25rem }
 
 /* A typed edit can withdraw the star as the next press begins, which mustn't move what's pressed. */
-aside:has(.crossing-tools) .briefing { min-height: 8rem; align-content: start }
+aside:has(.crossing-tools) .briefing { min-height: 8.25rem; align-content: start }
 .crossing-tools { display: flex; align-items: center; gap: 0.5rem }
 .crossing-tools .icon { margin-inline-start: auto }
 

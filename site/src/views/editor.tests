@@ -157,3 +157,12 @@ test "the editor survives random use" {
   tab.click("Anchor on Horn 1")
   tab.run_random_steps(60)
 }
+
+test "the editor stays put as the star is withdrawn" {
+  set_time_limit(120s)
+  tab = open_won()
+  tab.click("Edit")
+  button = tab.bounding_box("Add")
+  set(tab, "Supply, ft", "120")
+  expect awards(tab) == [] and tab.bounding_box("Add") == button
+}
