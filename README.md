@@ -1,6 +1,6 @@
 # A Web Between Peaks
 
-A rigging puzzle in eight levels. Knot ropes together in midair, so that a highliner's own weight lowers her to each flag without overloading an anchor.
+A rigging puzzle in eight levels, and as many more as players set for each other. Knot ropes together in midair, so that a highliner's own weight lowers her to each flag without overloading an anchor.
 
 It's a web page written in Stet, and drawn on a 2D canvas. Stet's pages are experimental, and this one has been tried only in Chromium.
 
@@ -16,7 +16,7 @@ It's a web page written in Stet, and drawn on a 2D canvas. Stet's pages are expe
 3. **Check.** The pale band is her reach, and a flag turns gold once the band covers its middle. "Try her weight" stands her anywhere on the route, while colors show the pull on every rope.
 4. **Cross.** She has to touch every flag and reach B. Using little rope earns a star.
 
-Each level has a hint and a rig that works, and the page asks before it puts that rig in place of yours. The help lists the keys, and "Tie without dragging" needs no pointer. The browser keeps your rigs and best crossings. Undo goes back up to 1,000 changes, as far as when you opened the level or another tab changed its rig.
+Each level has a hint and a rig that works, and the page asks before it puts that rig in place of yours. The help lists the keys, and "Tie without dragging" needs no pointer. The browser keeps your rigs and best crossings. Undo goes back up to 1,000 changes, as far as when you opened the level or another tab rigged or edited it.
 
 ## Crossings of your own
 
@@ -32,9 +32,9 @@ An edit that breaks one of these, or sets the supply below what's cut, is refuse
 
 **Sharing.** The setter's win on the least rope, the earlier of equals, sets the star and is the hint's rig. Until then there's neither, and "Copy link" says why it can't. Any edit but renaming withdraws the star, hint, best and link. Undoing it brings them back, but typing the old number again doesn't. An edit that changes nothing withdraws nothing, and nor does undoing some rigging or a new name.
 
-The link holds the whole crossing after its `#`, so no server sees it. Opening it adds the crossing with an empty rig, to play but not to edit, even in the setter's own browser. The same link again just opens it, while a link that was copied after a new name or a better win is another crossing. A friend's wins set only their best, and they can pass the same link on. A link is refused, with a notice, if it's damaged, breaks a limit, or its rig doesn't get her across on exactly the star's length.
+The link holds the whole crossing after its `#`, so no server sees it. If the browser won't copy it, the page shows it. Opening it adds the crossing with an empty rig, to play but not to edit, even in the setter's own browser. The same link again just opens it, while a link that was copied after a new name or a better win is another crossing. A friend's wins set only their best, and they can pass the same link on. A link is refused, with a notice, if it's damaged, breaks a limit, or its rig doesn't get her across on exactly the star's length.
 
-**Keeping.** The browser keeps each of these crossings apart, with its own rig and best, even where names match. Deleting one asks first. One that can't be read is left out of the list, and costs no other. They don't count toward the eight stars.
+**Keeping.** The browser keeps each of these crossings apart, with its own rig and best, even where names match. Deleting one asks first. One that can't be read is left out of the list, and costs no other. A saved star is dropped if its rig no longer gets her across. They don't count toward the eight stars.
 
 ## The rules, and how they're checked
 
@@ -49,10 +49,15 @@ The link holds the whole crossing after its `#`, so no server sees it. Opening i
 | A failed crossing names the first anchor overloaded, and where she stood | Every spot that's listed for her route is judged, in order. Given what's measured at each step, she stops at the first one with an overload, with rock, or with her feet below the picture. An overload there is always reported, then rock, then the valley. The anchor that's named is the one most pounds over, or the earlier of two, and one that held is never blamed. She succeeds exactly when every step is safe and every flag is touched | Listing the spots and the level's limits, measuring where she is, the loads, the rock and her reach, the words of the report, and that the page stops her at that step |
 | A report never names a side of a flag that she didn't pass on | If the path of her shoulders starts left of a flag and ends right of it, the words for that flag say "above" only if some stride goes straight over it, and "below" only if one goes under. A stride through its very middle, give or take rounding, may count as either. (This is for paths within a million feet of the flag.) | That her path runs from A to B with every flag between them, where her shoulders are, which pass decides if she goes both over and under, and putting the missed flags' words into the report |
 | The hint's rig doesn't replace yours unasked | The page puts the hint's rig in place of a different one, that has any rope in it, only after a yes to a question. (This rests on Stet's experimental model of a page.) | What the question says, that a yes does bring the hint's rig, and that Undo brings yours back |
+| A player's crossing keeps to the limits | Every such crossing does, whether it's new, edited, read from a save or taken from a link. The check of a layout passes exactly when it's within them | That an edit changes what was asked, and is refused for no other cause. The reason that's given. Turning a layout into peaks, rocks and numbered flags |
+| A crossing that's shared or accepted can be won, star and all | A crossing's star always has a rig, cut from its supply, that gets her across it as it stands. That holds because the rig is tried whenever a star is set, read from a save or taken from a link. The level that's played is the one that was tried, with that rig as its hint and its length as the star. A setter's win takes the star exactly when it's the first or uses less rope, and a friend's never does. An edit that changes the layout withdraws it. There's something to share exactly when there's a star | That nothing counts until she's sent, that Undo brings a star back, and a friend's best |
+| The friend gets exactly what the setter set | A link's text reads back as the setter's name, layout, star and rig. If it's accepted, the crossing has just those, with an empty rig and no best, and can't be edited or renamed | That a good link is accepted and a damaged one refused, that the page copies and reads the whole text, and that the same link is listed once |
+| An edit loses no rope, and moves none to a different anchor | Cut lengths and rope left always total the crossing's supply. An edit that removes no anchor leaves every rope's length and ties, and every anchor's letter. If one goes, the rest keep their order and limits, and none of them gains a rope | Just which ropes go with an anchor, and that the rest keep their lengths and their anchors' places. Generated edits compare that with removing the ropes by hand |
+| A refused edit or link changes nothing, and no crossing changes another | A refused edit or name leaves the crossing and its rig as they were. The page deletes a crossing only after a yes to a question. (That rests on the same model of a page.) | That nothing is saved after a refusal, which crossing is deleted, and that each is saved apart, with matching names, two tabs or a spoiled save |
 
-The proofs say nothing of a call that panics. Besides indexes and overflow, three things are checked at run time, and panic if they're false: that a web balances within 2,000 rounds of the solver, that a span's length is from 0.01 ft to a million, and that a verdict gets at least one step, with a load for each anchor. No rig is known to fail these, and a search for the slowest to settle found none that takes 300 rounds. If a change to a rig did fail one, the page would undo it before saving it. No test covers that undoing, and it leaves out the webs that are only drawn, between two steps and after an anchor tears out.
+The proofs say nothing of a call that panics. Besides indexes and overflow, four things are checked at run time, and panic if they're false: that a web balances within 2,000 rounds of the solver, that a span's length is from 0.01 ft to a million, that a rig which is put on a player's crossing has its supply, and that a verdict gets at least one step, with a load for each anchor. No rig is known to fail these, and a search for the slowest to settle found none that takes 300 rounds. If an edit or a change to a rig did fail one, the page would undo it before saving it. No test covers that undoing, and it leaves out the webs that are only drawn, between two steps and after an anchor tears out.
 
-Tests also show that each level and its star can be won, and that only the first can be won with a single rope. Page tests read back the tables, the reports and some pixels of the picture. Nothing checks what the sounds sound like.
+Tests also show that each level and its star can be won, and that only the first can be won with a single rope. Page tests read back the tables, the reports and some pixels of the picture. Nothing checks what the sounds sound like, and no test has a browser that won't copy a link.
 
 ## What the brief left open
 
@@ -74,4 +79,4 @@ Tests also show that each level and its star can be won, and that only the first
 
 In site/src, rules/ has the physics and the puzzle, with no vars or views. Its tying.stet and passing.stet only define words for the claims. draw/ paints and views/ has the markup. The files beside them hold the page's state.
 
-The page uses Stet's look, icons, data_table, undo, dialog, toasts, tabs, tooltips and shortcuts. It leaves out extra/zoomable and extra/gestures, since they take a drag for panning, and here a drag draws a rope.
+The page uses Stet's look, icons, data_table, undo, dialog, menus, toasts, tabs, tooltips and shortcuts. It leaves out extra/zoomable and extra/gestures, since they take a drag for panning, and here a drag draws a rope or moves a place. The editor's tables have plain fields, and not data_table's grid, since each number is an edit that may be refused, and there are no blocks to select or paste.
