@@ -74,9 +74,7 @@ test "numbers in a link are whole" {
 // Every list is full, and the whole supply is cut, most of it into a tangle that hangs from H.
 pub fn largest() -> Shared {
   var full = layout.Layout { ..horns, supply: 400, flags: horns.flags + horns.flags + horns.flags }
-  for tip in [at(5, 70), at(115, 5), at(88, 5)] {
-    full.rocks.push(Crag { shape: :horn, tip })
-  }
+  for tip in [at(5, 70), at(115, 5), at(88, 5)] { full.rocks.push(Crag { shape: :horn, tip }) }
 
   for rock in [0, 3, 4, 5] { full.anchors.push(Bolt { seat: :rock(rock), limit: 1000 }) }
   var plan = full.level().rig_of(horns_ropes)
