@@ -79,4 +79,4 @@ Tests also show that each level and its star can be won, and that only the first
 
 In site/src, rules/ has the physics and the puzzle, with no vars or views. Its tying.stet and passing.stet only define words for the claims. draw/ paints and views/ has the markup. The files beside them hold the page's state.
 
-The page uses Stet's look, icons, data_table, undo, dialog, menus, toasts, tabs, tooltips and shortcuts. It leaves out extra/zoomable and extra/gestures, since they take a drag for panning, and here a drag draws a rope or moves a place. The editor's tables have plain fields, and not data_table's grid, since each number is an edit that may be refused, and there are no blocks to select or paste.
+The page uses Stet's look, icons, data_table, undo, dialog, menus, toasts, tabs, tooltips and shortcuts. It leaves out extra/zoomable and extra/gestures, since they take a drag for panning, and here a drag draws a rope or moves a place. The editor's tables have plain fields, and not data_table's grid, which checks a row by itself, where these limits depend on the whole crossing.
