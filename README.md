@@ -9,11 +9,15 @@ It's a web page written in Stet, and drawn on a 2D canvas. Stet's pages are expe
     stet prove
     stet release        # writes the site to site/dist
 
+## An open question
+
+**Should a report ever name an anchor that wasn't the first to go?** The ticket for "Worst" asks it to name the anchor whose worst is most pounds over its limit. SPEC.md says that a failed crossing names the first anchor overloaded and where the walker stood, and the ticket doesn't withdraw that. They clash when the anchor that most needs mending still holds at the foot where another tears out, and there SPEC.md's rule is kept. On Sky Bridge's hint with D–2 at 32 ft, C tears out first and is named, with its worst of 270 lb, though D's is 292 lb and both hold 260. The table shows both in red. To name D, SPEC.md would have to change, or the report could gain a sentence about it.
+
 ## How to play
 
 1. **Tie.** Drag between anchors, knots and ropes. A drag that starts or ends on a rope makes a knot.
 2. **Adjust.** Pick a rope to change its length, or a knot to slide it.
-3. **Check.** The pale band is her reach, and a flag turns gold once the band covers its middle. "Try her weight" stands her anywhere on the route, while colors show the pull on every rope.
+3. **Check.** The pale band is her reach, and a flag turns gold once the band covers its middle. "Try her weight" stands her anywhere on the route, while colors show the pull on every rope. The table of anchors shows the worst that each would take, and pressing that figure stands her there.
 4. **Cross.** She has to touch every flag and reach B. Using little rope earns a star.
 
 Each level has a hint and a rig that works, and the page asks before it puts that rig in place of yours. The help lists the keys, and "Tie without dragging" needs no pointer. The browser keeps your rigs and best crossings. Undo goes back up to 1,000 changes, as far as when you opened the level or another tab rigged or edited it.
@@ -64,7 +68,9 @@ Tests also show that each level and its star can be won, and that only the first
 - She takes the shortest way by rope from A to B, and passes no other anchor. If the only line does pass one, the page says that she can't. She climbs where it's too steep to walk.
 - Of two equally short ways to B, or to a knot, she takes the one whose last rope is shorter. If those match, she takes the one whose rope before that is longer, and so on back, shorter and longer by turns. If two branches match all the way back to their fork, she leaves it by the rope that's higher in the table of ropes when each has an even number of ropes, and otherwise by the lower.
 - The web is settled at each whole foot of her route. She has no momentum, and nothing between those feet is judged: not loads, rock or flags. She touches a flag whose middle is within 2.5 ft of her shoulders at one of them, so the pale band narrows or breaks where she swings far in one step. So she can swing past a flag or clip rock between two steps, and of two anchors that go over within one step, the one that's named may have gone second.
-- An anchor's load is the vector sum of its ropes' pulls, rounded to a pound. It holds exactly its limit. If several go over at one step, the one that's most pounds over is named, or the earlier letter of two that are equally far over.
+- An anchor's load is the vector sum of its ropes' pulls, rounded to a pound. It holds exactly its limit.
+- An anchor's worst is the greatest load that "Try her weight" shows for it on her whole route, even past rock, the valley or an overload. Of equal loads, the earliest counts. It's red when it's over the limit, and reads "–" when there's no route.
+- She stops at the first foot where any anchor is over. Of those that are over there, the report names the one whose worst is most pounds over its limit, or the earlier letter of two, and that one tears out in the picture. The report ends with that anchor's worst and its spot, unless the worst is at that same foot.
 - A crossing also fails if she misses a flag or runs into rock, and the report then says that every anchor held. Rock within 8 ft of A or B does her no harm, and ropes pass in front of rock.
 - She sinks into the valley, and the crossing fails, at the first whole foot where her feet are lower than the picture's bottom edge, 75 ft from its top. Exactly on the edge is safe. The report says where she stood, and that every anchor held.
 - If several things go wrong at one step, an overload is reported first, then rock, then the valley. After any of these, the picture shows where it happened, and her weight stays there while you mend the rig. "Try her weight" still covers the whole route.
