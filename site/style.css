@@ -115,6 +115,11 @@ aside :is(#ropes, #anchors, .places, table, thead, tr, th, td) { background: tra
 aside :is(th, td) { height: 1.8rem; padding: 0 0.5rem; white-space: nowrap }
 aside td button.icon { width: 1.6rem; min-width: 0; height: 1.6rem; min-height: 0; padding: 0 }
 
+/* A worst stays put as the load beside it changes, and a huge figure wraps before it's cut off. */
+#anchors th:is(:nth-child(2), :nth-child(3)) { width: 28% }
+#anchors td:is(:nth-child(2), :nth-child(3)) { white-space: normal }
+#anchors button { min-height: 1.6rem; color: inherit; font: inherit; text-align: end; white-space: inherit; text-decoration: underline dotted }
+
 .briefing { display: grid; gap: 0.4rem }
 .briefing header { display: flex; align-items: center; justify-content: space-between }
 .briefing h2 { font-size: 1.3rem }
@@ -193,5 +198,6 @@ aside:has(.crossing-tools) .briefing { min-height: 8.25rem; align-content: start
   .levels [role=tab] { flex: 1; min-width: 0 }
   aside { contain: none; min-height: 0 }
   aside td button.icon { width: 2.4rem; height: 2.4rem }
+  #anchors button { min-height: 2.4rem }
   .places :is(input, .anchor-switch) { height: 2.2rem }
 }

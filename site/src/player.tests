@@ -29,6 +29,12 @@ pub const anchor_b = (98.0, 31.0)
 
 pub fn ropes(tab: BrowserTab) -> List<Text> { tab.texts(css("#ropes tbody tr:has(button)")) }
 pub fn anchors(tab: BrowserTab) -> List<Text> { tab.texts(css("#anchors tbody tr")) }
+pub fn worsts(tab: BrowserTab) -> List<Text> { tab.texts(css("#anchors td:nth-child(3)")) }
+pub fn red_worsts(tab: BrowserTab) -> List<Text> { tab.texts(css("#anchors button .danger")) }
+
+// The button for an anchor's worst, counting A as 1.
+pub fn worst(number: Int) -> Text { css("#anchors tr:nth-child({number}) button") }
+
 pub fn supply(tab: BrowserTab) -> Text { tab.texts(css(".supply")).join("") }
 
 // Opens the first level, and ties a line of this length across it.

@@ -13,7 +13,7 @@ pub fn file_of(tab: BrowserTab) -> Text {
 test "a new crossing has no star until she's sent, and then the least rope sets it" {
   set_time_limit(120s)
   tab = open_new()
-  expect anchors(tab) == ["A 0 lb 300 lb", "B 0 lb 300 lb"] and tab.is_visible("8 mph →")
+  expect anchors(tab) == ["A 0 lb – 300 lb", "B 0 lb – 300 lb"] and tab.is_visible("8 mph →")
   expect supply(tab) == "0 ft cut + 100 ft left = 100 ft supply"
   tie_line(tab, 83)
   expect awards(tab) == []

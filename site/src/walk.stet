@@ -2,7 +2,7 @@
 import ./game
 import ./rules/aim
 import ./rules/crossing
-import ./rules/verdict
+import ./rules/verdict { Worst }
 import ./rules/web { Web }
 import ./sound
 
@@ -24,6 +24,13 @@ pub live outcome = if @phase == :ended { @forecast?.verdict.outcome } else { non
 pub live shown = match @forecast {
   some(forecast) => forecast.steps[@step].web
   none => web.hang(game.level, game.plan)
+}
+
+// Each anchor's worst. The list is empty if she has no route.
+pub live worsts: List<Worst> = match @forecast {
+  some(forecast) =>
+    List.filled_by(game.level.anchors.size, anchor => verdict.worst_on(forecast.steps, anchor))
+  none => []
 }
 
 // What's left of the web once an overloaded anchor has torn out.

@@ -14,7 +14,7 @@ test "trying her weight shows the pull in figures and in color" {
   tab.type("Try her weight", "41")
   wait(2s)
   expect ropes(tab) == ["A–B 82 ft 195 lb"] and tab.is_visible("41 of 82 ft")
-  expect anchors(tab) == ["A 195 lb 300 lb", "B 193 lb 300 lb"]
+  expect anchors(tab) == ["A 195 lb 198 lb 300 lb", "B 193 lb 196 lb 300 lb"]
   yellow = color_at(tab, 41.0, 38.95)
   expect yellow.r > 235 and yellow.g > 215 and yellow.b < 110
 }
@@ -38,9 +38,9 @@ test "a tight line fails, and her weight stays there while it's mended" {
     "Anchor A was overloaded",
     "It took 302 lb, and holds 300 lb. She stood 4 ft along the rope from anchor A to anchor B.",
   ]
-  expect anchors(tab)[0] == "A 302 lb 300 lb"
+  expect anchors(tab)[0] == "A 302 lb 487 lb 300 lb"
   for _ in 0..9 { tab.click("Lengthen A–B") }
-  expect tab.count(css(".dock.ended")) == 0 and anchors(tab)[0] == "A 150 lb 300 lb"
+  expect tab.count(css(".dock.ended")) == 0 and anchors(tab)[0] == "A 150 lb 170 lb 300 lb"
 }
 
 test "a line that's too short misses the flag" {
@@ -99,7 +99,7 @@ test "an overload at a knot stops her there, and names the knot" {
   cross(tab)
   expect dock(tab)
     == ["Anchor A was overloaded", "It took 162 lb, and holds 160 lb. She stood at knot 1."]
-  expect tab.is_visible("5 of 77 ft") and anchors(tab)[0] == "A 162 lb 160 lb"
+  expect tab.is_visible("5 of 77 ft") and anchors(tab)[0] == "A 162 lb 256 lb 160 lb"
 }
 
 // At 40 ft along 90, she's 29.7 ft right of A and 26.9 ft below it, which is just inside the spire.

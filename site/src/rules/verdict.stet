@@ -55,6 +55,24 @@ pub fn overloaded_anchor(limits: [Int], loads: [Int]) -> Size? {
   worst
 }
 
+// The greatest load that an anchor takes on her whole route, and the first step at which it does.
+pub data Worst { load: Int, step: Size }
+
+pub fn worst_on(steps: [Step], anchor: Size) -> Worst {
+  require steps.size > 0
+  claim result.step < steps.size and steps[result.step].web.loads[anchor] == result.load
+  claim every step in steps { step.web.loads[anchor] <= result.load }
+  claim every earlier in 0..result.step { steps[earlier].web.loads[anchor] < result.load }
+
+  var worst = Worst { load: steps[0].web.loads[anchor], step: 0 }
+  for index, step in steps {
+    load = step.web.loads[anchor]
+    if load > worst.load { worst = Worst { load, step: index } }
+  }
+
+  worst
+}
+
 pub fn is_touched(steps: [Step], flag: Int) -> Bool {
   claim result == any step in steps { step.flags.has(flag) }
 

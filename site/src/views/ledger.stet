@@ -11,7 +11,7 @@ import ./icon_button { IconButton }
 data RopeRow { index: Size, name: Text, feet: Int, pull: Text }
 RopeRow is fields.Fields
 
-data AnchorRow { name: Text, load: Int, limit: Int }
+data AnchorRow { index: Size, name: Text, load: Int, limit: Int }
 AnchorRow is fields.Fields
 
 pub view Supply() {
@@ -90,13 +90,14 @@ view LengthStepper(row: RopeRow) {
 
 fn anchor_row(index: Size) -> AnchorRow {
   name = report.anchor_name(index)
-  AnchorRow { name, load: walk.shown.loads[index], limit: game.level.anchors[index].limit }
+  AnchorRow { index, name, load: walk.shown.loads[index], limit: game.level.anchors[index].limit }
 }
 
 pub view AnchorTable() {
   live columns = [
     column("name", "Anchor", sortable: false),
     column("load", "Load", sortable: false, numeric: true),
+    column("worst", "Worst", sortable: false, numeric: true, has_data: false),
     column("limit", "Holds", sortable: false, numeric: true),
   ]
   live rows = List.filled_by(game.level.anchors.size, index => anchor_row(index))
@@ -106,9 +107,29 @@ pub view AnchorTable() {
     view cell(row, field) {
       match field {
         "name" => <b>{row.name}</b>
-        "load" => <span class.danger={row.load > row.limit}>{report.pounds(row.load)}</span>
+        "load" => <Pounds load={row.load} limit={row.limit}/>
+        "worst" => <WorstLoad row={row}/>
         else => "{report.pounds(row.limit)}"
       }
     }
   </data_table.Table>
+}
+
+view Pounds(load: Int, limit: Int) {
+  <span class.danger={load > limit}>{report.pounds(load)}</span>
+}
+
+view WorstLoad(row: AnchorRow) {
+  if walk.worsts.get(row.index) is some(worst) {
+    <button
+      type="button"
+      class="link"
+      aria-label="Try her weight at {row.name}'s worst, {report.pounds(worst.load)}"
+      on.click={walk.try_weight_at(worst.step)}
+    >
+      <Pounds load={worst.load} limit={row.limit}/>
+    </button>
+  } else {
+    "–"
+  }
 }

@@ -43,7 +43,7 @@ test "a friend gets the crossing once, to play but not to edit" {
   address = copied_link(open_won()) else panic("it has a star")
   tab = open_as_friend(address)
   expect supply(tab) == "0 ft cut + 100 ft left = 100 ft supply" and tab.is_visible("8 mph →")
-  expect anchors(tab) == ["A 0 lb 300 lb", "B 0 lb 300 lb"]
+  expect anchors(tab) == ["A 0 lb – 300 lb", "B 0 lb – 300 lb"]
   expect awards(tab) == ["81 ft or less", "Hint"] and not tab.is_visible("Edit")
   for button in ["Hint", "Show me a rig that works"] { tab.click(button) }
   player.choose_level(tab, 2)
