@@ -81,6 +81,12 @@ button { touch-action: manipulation }
 .dock p { color: var(--muted-foreground) }
 .dock.ended p { color: var(--foreground) }
 
+/* A report of three lines fits beside the adjuster, so the controls below it stay put. */
+.dock hgroup { gap: 0.1rem }
+.dock hgroup h3 { line-height: 1.15 }
+.dock hgroup p { margin: 0; line-height: 1.2 }
+@media (min-width: 80rem) { .dock hgroup { margin-block: -0.4rem } }
+
 .adjuster { display: flex; align-items: center; gap: 0.3rem; margin-inline: auto }
 .adjuster button { min-width: 2.5rem; min-height: 2.5rem; padding-inline: 0.5rem }
 .adjuster div { display: grid; min-width: 5.5rem; text-align: center; line-height: 1.25 }
@@ -118,7 +124,7 @@ aside td button.icon { width: 1.6rem; min-width: 0; height: 1.6rem; min-height: 
 /* A worst stays put as the load beside it changes, and a huge figure wraps before it's cut off. */
 #anchors th:is(:nth-child(2), :nth-child(3)) { width: 28% }
 #anchors td:is(:nth-child(2), :nth-child(3)) { white-space: normal }
-#anchors button { min-height: 1.6rem; color: inherit; font: inherit; text-align: end; white-space: inherit; text-decoration: underline dotted }
+#anchors button { color: inherit; font: inherit; text-align: end; white-space: inherit; text-decoration: underline dotted }
 
 .briefing { display: grid; gap: 0.4rem }
 .briefing header { display: flex; align-items: center; justify-content: space-between }

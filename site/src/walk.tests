@@ -36,7 +36,8 @@ test "a tight line fails, and her weight stays there while it's mended" {
   cross(tab)
   expect dock(tab) == [
     "Anchor A was overloaded",
-    "It took 302 lb, and holds 300 lb. She stood 4 ft along the rope from anchor A to anchor B.",
+    "It took 302 lb, and holds 300 lb. She stood 4 ft along the rope from anchor A to anchor B. "
+      + "At worst it would take 487 lb, 36 ft along the rope from anchor A to anchor B.",
   ]
   expect anchors(tab)[0] == "A 302 lb 487 lb 300 lb"
   for _ in 0..9 { tab.click("Lengthen A–B") }
@@ -97,8 +98,11 @@ test "an overload at a knot stops her there, and names the knot" {
   tab = player.open_sample(2)
   for _ in 0..3 { tab.click("Lengthen C–1") }
   cross(tab)
-  expect dock(tab)
-    == ["Anchor A was overloaded", "It took 162 lb, and holds 160 lb. She stood at knot 1."]
+  expect dock(tab) == [
+    "Anchor A was overloaded",
+    "It took 162 lb, and holds 160 lb. She stood at knot 1. "
+      + "At worst it would take 256 lb, 27 ft along the rope from knot 1 to anchor B.",
+  ]
   expect tab.is_visible("5 of 77 ft") and anchors(tab)[0] == "A 162 lb 256 lb 160 lb"
 }
 

@@ -21,18 +21,21 @@ test "an anchor holds exactly its limit" {
 test "the report says where she stood when the load passed the limit" {
   expect ending(gap(limits: [150, 94, 0]), line(100))
     == "Anchor B was overloaded | It took 97 lb, and holds 94 lb. "
-      + "She stood 51 ft along the rope from anchor A to anchor B."
+      + "She stood 51 ft along the rope from anchor A to anchor B. "
+      + "At worst it would take 150 lb, 68 ft along the rope from anchor A to anchor B."
 }
 
 // A foot of stretch in 59 is 40,000 / 59 = 678 lb.
 test "a rope that's too tight fails before she steps on, at the anchor that's furthest over" {
   expect ending(gap(limits: [600, 500, 0]), line(59))
-    == "Anchor B was overloaded | It took 678 lb, and holds 500 lb. She stood at anchor A."
+    == "Anchor B was overloaded | It took 678 lb, and holds 500 lb. She stood at anchor A. "
+      + "At worst it would take 841 lb, 29 ft along the rope from anchor A to anchor B."
 }
 
 test "of two anchors that are equally far over, the earlier letter is named" {
   expect ending(gap(limits: [600, 600, 0]), line(59))
-    == "Anchor A was overloaded | It took 678 lb, and holds 600 lb. She stood at anchor A."
+    == "Anchor A was overloaded | It took 678 lb, and holds 600 lb. She stood at anchor A. "
+      + "At worst it would take 841 lb, 27 ft along the rope from anchor A to anchor B."
 }
 
 test "furthest over goes by pounds, and not by the load or by its share of the limit" {

@@ -27,7 +27,8 @@ test "a rope keeps its length when its anchor moves" {
   expect cut_list(plan) == ["A–B 83"]
   expect ending(wider.level(), plan)
     == "Anchor A was overloaded | It took 306 lb, and holds 300 lb. "
-      + "She stood 15 ft along the rope from anchor A to anchor B."
+      + "She stood 15 ft along the rope from anchor A to anchor B. "
+      + "At worst it would take 369 lb, 38 ft along the rope from anchor A to anchor B."
 }
 
 test "when an anchor or its rock goes, the next one takes its letter and keeps its rope" {

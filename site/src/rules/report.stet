@@ -30,12 +30,19 @@ pub fn write(level: Level, rig: Rig, crossing: Crossing) -> Report {
     :overloaded(anchor) => Report {
       title: "Anchor {anchor_name(anchor)} was overloaded",
       detail: "It took {pounds(step.web.loads[anchor])}, and holds "
-        + "{pounds(level.anchors[anchor].limit)}. She stood {place(step.spot)}.",
+        + "{pounds(level.anchors[anchor].limit)}. She stood {place(step.spot)}."
+        + at_worst(crossing, anchor),
     }
     :hit_rock => mishap("She ran into the rock", step.spot)
     :sank => mishap("She sank into the valley", step.spot)
     :missed_flags => missed_flags(level, crossing)
   }
+}
+
+fn at_worst(walk: Crossing, anchor: Size) -> Text {
+  worst = verdict.worst_on(walk.steps, anchor)
+  if worst.step == walk.verdict.last { return "" }
+  " At worst it would take {pounds(worst.load)}, {place(walk.steps[worst.step].spot)}."
 }
 
 fn mishap(title: Str, spot: Spot) -> Report {

@@ -135,6 +135,51 @@ test "the spire stops her, unless she sinks before she comes to it" {
   expect ending(sky_bridge, line(95)) == "She sank into the valley | {stood_on_line(35)}"
 }
 
+test "an overload ends with the worst, which may be on a later rope" {
+  sky_bridge = level_named("Sky Bridge")
+  expect ending(sky_bridge, let_out(sky_bridge, "C–1", 32))
+    == "Anchor C was overloaded | It took 265 lb, and holds 260 lb. "
+      + "She stood 7 ft along the rope from anchor A to knot 1. "
+      + "At worst it would take 288 lb, 16 ft along the rope from knot 1 to knot 2."
+}
+
+test "the anchor that's named is the furthest over, though another takes more" {
+  hold_down = level_named("Hold-Down")
+  plan = let_out(hold_down, "C–1", 8)
+  walk = crossing.attempt(hold_down, plan) else panic("there's a route")
+  expect List.filled_by(3, anchor => verdict.worst_on(walk.steps, anchor).load) == [785, 722, 722]
+  expect ending(hold_down, plan)
+    == "Anchor C was overloaded | It took 696 lb, and holds 240 lb. She stood at anchor A. "
+      + "At worst it would take 722 lb, 14 ft along the rope from anchor A to knot 1."
+}
+
+// The report on a route of 2 ft to knot 1 and 2 ft to B, with these loads at each foot of it.
+fn ending_with(limits: [Int], loads: [[Int; 3]]) -> Text {
+  (first, second) = (fixtures.rope(rig.start, :knot(1), 2), fixtures.rope(:knot(1), rig.finish, 2))
+  spots = route.spots([route.Leg { rope: 0, way: first }, route.Leg { rope: 1, way: second }])
+  var steps = List.filled(spots.size, step_at(xy(30.0, 9.0)))
+  for foot, spot in spots {
+    steps[foot].spot = spot
+    steps[foot].web.loads = loads[foot].map(it => it)
+  }
+
+  walk = Crossing { steps, verdict: verdict.judge(limits, 0, steps) }
+  written = write(gap(limits: limits), line(4), walk)
+  "{written.title} | {written.detail}"
+}
+
+test "a worst at a knot or an anchor is said to be there, and one that's no greater is left out" {
+  (at_knot, at_b, last_words) = each(
+    (1200, 1200, " At worst it would take 1,200 lb, at knot 1."),
+    (1200, 1201, " At worst it would take 1,201 lb, at anchor B."),
+    (101, 101, ""),
+  )
+  loads = [101, 0, at_knot, 0, at_b].map(load => [load, 0, 0])
+  expect ending_with([100, 100, 100], loads)
+    == "Anchor A was overloaded | It took 101 lb, and holds 100 lb. She stood at anchor A."
+      + last_words
+}
+
 test refusal {
   :too_short      => "A rope has to be at least 1 ft long."
   :too_many_knots => "A web can have no more than 12 knots."

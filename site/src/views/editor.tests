@@ -19,7 +19,8 @@ test "an edit withdraws the star and Undo brings it back, while a new name chang
   cross(tab)
   expect dock(tab) == [
     "Anchor A was overloaded",
-    "It took 171 lb, and holds 170 lb. She stood 18 ft along the rope from anchor A to anchor B.",
+    "It took 171 lb, and holds 170 lb. She stood 18 ft along the rope from anchor A to anchor B. "
+      + "At worst it would take 186 lb, 31 ft along the rope from anchor A to anchor B.",
   ]
   tab.click("Undo")
   expect tab.value("A holds") == "300" and awards(tab) == starred_at(81)
