@@ -180,6 +180,59 @@ test "a worst at a knot or an anchor is said to be there, and one that's no grea
       + last_words
 }
 
+// Before she steps on, C is 454 lb over and A is 444.
+test "of anchors that go over together, the one whose worst is furthest over is named" {
+  hold_down = level_named("Hold-Down")
+  expect ending(hold_down, let_out(hold_down, "A–1", 46)).starts_with(
+    "Anchor A was overloaded | It took 774 lb, and holds 330 lb. She stood at anchor A. "
+      + "At worst it would take 890 lb, "
+  )
+}
+
+// D would go on to take 292 lb, and also holds 260. See the open question in README.md.
+test "an anchor that still holds isn't named, though its worst is further over" {
+  sky_bridge = level_named("Sky Bridge")
+  expect ending(sky_bridge, let_out(sky_bridge, "D–2", 32)).starts_with(
+    "Anchor C was overloaded | It took 261 lb, and holds 260 lb. "
+      + "She stood 10 ft along the rope from knot 1 to knot 2. At worst it would take 270 lb, "
+  )
+}
+
+// There are few values, so that loads are often equal, and anchors often equally far over.
+type Pounds = Int where 0 <= it <= 4
+type Trio = (Pounds, Pounds, Pounds)
+
+test "a report matches a plain model" (holds: Trio, taken: (Trio, Trio, Trio, Trio, Trio)) {
+  limits = [Int(holds.0), holds.1, holds.2]
+  loads = [taken.0, taken.1, taken.2, taken.3, taken.4].map(it => [Int(it.0), it.1, it.2])
+  places = [
+    "at anchor A",
+    "1 ft along the rope from anchor A to knot 1",
+    "at knot 1",
+    "1 ft along the rope from knot 1 to anchor B",
+    "at anchor B",
+  ]
+
+  // The first foot at which an anchor is over counts most, then its worst, and then its letter.
+  var overloads = List<(Int, Int, Int)>()
+  for anchor, limit in limits {
+    foot = loads.find_where(it => it[anchor] > limit) else continue
+    overloads.push((foot, limit - (loads.map(it => it[anchor]).max() else 0), anchor))
+  }
+
+  (foot, margin, anchor) = overloads.min() else {
+    expect ending_with(limits, loads).starts_with("She's across!")
+    return
+  }
+
+  most = limits[anchor] - margin
+  spot = loads.find_where(it => it[anchor] == most) else panic("it takes its worst somewhere")
+  expect ending_with(limits, loads)
+    == "Anchor {["A", "B", "C"][anchor]} was overloaded | "
+      + "It took {loads[foot][anchor]} lb, and holds {limits[anchor]} lb. She stood {places[foot]}."
+      + if spot == foot { "" } else { " At worst it would take {most} lb, {places[spot]}." }
+}
+
 test refusal {
   :too_short      => "A rope has to be at least 1 ft long."
   :too_many_knots => "A web can have no more than 12 knots."

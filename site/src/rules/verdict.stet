@@ -22,9 +22,9 @@ spec fn is_safe(limits: [Int], step: Step) -> Bool {
   anchors_hold(limits, step.web.loads) and not step.hits_rock and not is_below_picture(step)
 }
 
-// If several anchors are overloaded at once, the one that's most pounds over its limit goes first,
-// or the earlier of two that are equally far over.
-spec fn goes_first(limits: [Int], loads: [Int], anchor: Size) -> Bool {
+// The anchor is the one that's most pounds over its limit, or the earlier of two that are equally
+// far over.
+spec fn is_most_over(limits: [Int], loads: [Int], anchor: Size) -> Bool {
   if anchor >= limits.size { return false }
   excess = loads[anchor] - limits[anchor]
   excess > 0
@@ -35,7 +35,7 @@ spec fn goes_first(limits: [Int], loads: [Int], anchor: Size) -> Bool {
 pub fn overloaded_anchor(limits: [Int], loads: [Int]) -> Size? {
   require loads.size == limits.size
   claim (result is none) == anchors_hold(limits, loads)
-  claim if result is some(worst) { goes_first(limits, loads, worst) }
+  claim if result is some(worst) { is_most_over(limits, loads, worst) }
 
   var worst: Size? = none, excess = 0
   for anchor, limit in limits {
@@ -73,6 +73,29 @@ pub fn worst_on(steps: [Step], anchor: Size) -> Worst {
   worst
 }
 
+// No other anchor that's over its limit at this step has a worst that's more pounds over, and no
+// earlier one has a worst that's as many.
+spec fn needs_mending_most(limits: [Int], steps: [Step], step: Step, anchor: Size) -> Bool {
+  excess = worst_on(steps, anchor).load - limits[anchor]
+  every other in 0..limits.size {
+    if step.web.loads[other] > limits[other] {
+      rival = worst_on(steps, other).load - limits[other]
+      if other < anchor { rival < excess } else { rival <= excess }
+    }
+  }
+}
+
+// A crossing names the first anchor overloaded. So one that still holds at this step isn't named,
+// however bad its worst.
+fn anchor_to_mend(limits: [Int], steps: [Step], index: Size) -> Size? {
+  loads = steps[index].web.loads
+  ranked = List.filled_by(limits.size, anchor => {
+    if loads[anchor] > limits[anchor] { worst_on(steps, anchor).load } else { loads[anchor] }
+  })
+
+  overloaded_anchor(limits, ranked)
+}
+
 pub fn is_touched(steps: [Step], flag: Int) -> Bool {
   claim result == any step in steps { step.flags.has(flag) }
 
@@ -94,7 +117,7 @@ pub fn judge(limits: [Int], flag_count: Size, steps: [Step]) -> Verdict {
   }
 
   claim if result.outcome is :overloaded(anchor) {
-    goes_first(limits, steps[result.last].web.loads, anchor)
+    needs_mending_most(limits, steps, steps[result.last], anchor)
   }
 
   // She gets across exactly when every step is safe and every flag is touched.
@@ -111,7 +134,7 @@ pub fn judge(limits: [Int], flag_count: Size, steps: [Step]) -> Verdict {
   }
 
   for index, step in steps {
-    if overloaded_anchor(limits, step.web.loads) is some(anchor) {
+    if anchor_to_mend(limits, steps, index) is some(anchor) {
       return Verdict { outcome: :overloaded(anchor), last: index }
     }
 
