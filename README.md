@@ -50,7 +50,8 @@ The link holds the whole crossing after its `#`, so no server sees it. If the br
 | A tie does what the player asked | A tie between anchors, knots or places along ropes is refused exactly when they're one place or already on one rope, or the 12 knots or the supply would run out. The reason that's given is true. Otherwise the new rope joins those places, and the others change only by being knotted there. No rig has two ropes between the same two points | Finding the places under the pointer, the length that's cut for them, and the words of a refusal |
 | So does adjusting or removing a rope | A rope takes any length from 1 ft that the supply allows. A knot in a rope slides by just the feet asked for, whenever that leaves a foot on each side. Neither reties anything, or changes another rope's length. Removing a rope gives back at least its length | That the page changes the rope or knot that was picked. Which ropes fall, and which knots come out, when a rope is removed |
 | She takes the shortest way by rope from A to B | A route that's found leads from A to B along whole ropes of the rig, and passes no other anchor | That one is found if there is one, that it's the shortest, and which of two equally short ones it is |
-| A failed crossing names the first anchor overloaded, and where she stood | Every spot that's listed for her route is judged, in order. Given what's measured at each step, she stops at the first one with an overload, with rock, or with her feet below the picture. An overload there is always reported, then rock, then the valley. The anchor that's named is the one most pounds over, or the earlier of two, and one that held is never blamed. She succeeds exactly when every step is safe and every flag is touched | Listing the spots and the level's limits, measuring where she is, the loads, the rock and her reach, the words of the report, and that the page stops her at that step |
+| A failed crossing names the first anchor overloaded, and where she stood | Every spot that's listed for her route is judged, in order. Given what's measured at each step, she stops at the first one with an overload, with rock, or with her feet below the picture. An overload there is always reported, then rock, then the valley. Of the anchors that are over there, the one that's named has the worst that's most pounds over its limit, or is the earlier of two, and one that held is never blamed. She succeeds exactly when every step is safe and every flag is touched | Listing the spots and the level's limits, measuring where she is, the loads, the rock and her reach, the words of the report, and that the page stops her at that step |
+| "Try her weight" shows each worst at its spot, and never more anywhere else | Given the loads at each step of her route, an anchor's worst is its load at the step that's given with it. No step has more, and every earlier step has less | That the table, the slider and the report use those steps, that a press goes to that one, and which worsts are red. The report's words are compared with a plain model, on generated loads |
 | A report never names a side of a flag that she didn't pass on | If the path of her shoulders starts left of a flag and ends right of it, the words for that flag say "above" only if some stride goes straight over it, and "below" only if one goes under. A stride through its very middle, give or take rounding, may count as either. (This is for paths within a million feet of the flag.) | That her path runs from A to B with every flag between them, where her shoulders are, which pass decides if she goes both over and under, and putting the missed flags' words into the report |
 | The hint's rig doesn't replace yours unasked | The page puts the hint's rig in place of a different one, that has any rope in it, only after a yes to a question. (This rests on Stet's experimental model of a page.) | What the question says, that a yes does bring the hint's rig, and that Undo brings yours back |
 | A player's crossing keeps to the limits | Every such crossing does, whether it's new, edited, read from a save or taken from a link. The check of a layout passes exactly when it's within them | That an edit changes what was asked, and is refused for no other cause. The reason that's given. Turning a layout into peaks, rocks and numbered flags |
@@ -61,7 +62,7 @@ The link holds the whole crossing after its `#`, so no server sees it. If the br
 
 The proofs say nothing of a call that panics. Besides indexes and overflow, four things are checked at run time, and panic if they're false: that a web balances within 2,000 rounds of the solver, that a span's length is from 0.01 ft to a million, that a rig which is put on a player's crossing has its supply, and that a verdict gets at least one step, with a load for each anchor. No rig is known to fail these, and a search for the slowest to settle found none that takes 300 rounds. If an edit or a change to a rig did fail one, the page would undo it before saving it. No test covers that undoing, and it leaves out the webs that are only drawn, between two steps and after an anchor tears out.
 
-Tests also show that each level and its star can be won, and that only the first can be won with a single rope. Page tests read back the tables, the reports and some pixels of the picture. Nothing checks what the sounds sound like, and no test has a browser that won't copy a link.
+Tests also show that each level and its star can be won, and that only the first can be won with a single rope. Page tests read back the tables, the reports and some pixels of the picture. They also check that an overload's report fits a window of 1280 by 800 without moving "Send her across". Nothing checks what the sounds sound like, and no test has a browser that won't copy a link.
 
 ## What the brief left open
 

@@ -103,5 +103,10 @@ test "the largest crossing goes through a link" {
   tab = open_as_friend(address)
   for button in ["Hint", "Show me a rig that works"] { tab.click(button) }
   expect ropes(tab).size == 70 and anchors(tab).size == 8
+  for number, worst in player.worsts(tab) {
+    tab.click(player.worst(number + 1))
+    expect tab.texts(css("#anchors td:nth-child(2)"))[number] == worst
+  }
+
   expect supply(tab) == "400 ft cut + 0 ft left = 400 ft supply" and copied_link(tab) == address
 }
