@@ -17,7 +17,8 @@ pub view Help() {
         </li>
         <li><b>"Adjust. "</b>"Pick a rope to change its length, or a knot to slide it along."</li>
         <li>
-          <b>"Check. "</b>"The pale band is her reach. Try her weight to see the pull on each rope. "
+          <b>"Check. "</b>
+          "The pale band is her reach. Try her weight to see the pull on each rope. "
           "Press an anchor's worst to stand her where it takes the most."
         </li>
         <li>
