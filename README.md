@@ -42,25 +42,33 @@ The link holds the whole crossing after its `#`, so no server sees it. If the br
 
 ## The rules, and how they're checked
 
+Three things go for every rule below:
+
+- **A crossing is judged in steps,** one at each whole foot of her route. Nothing between two steps is checked, so she can pass through rock or an overload there. Of two anchors that go over within one step, the one that's named may have gone second.
+- **The proofs take each step's measurements as given.** Where she is, each anchor's load, and whether she touches rock or a flag are only tested.
+- **What the page does with a rule is only tested,** unless the table says otherwise. That means acting on the thing that was picked, showing the right figures, words and colors, Undo, and saving and reading back.
+
 | Rule | Proved | Only tested |
 |-|-|-|
-| Ropes pull but never push, and a slack rope carries nothing | In every web, a rope's pull is never negative, and is zero when it's slack. The formula for a pull is positive once the rope is stretched by 0.001 ft, and never drives an end away from the other end. (Those two are for spans of up to a million feet.) | How hard a taut rope draws its ends together, and the colors and figures for that |
-| The whole web settles under her weight and the wind | No load is read from a web until the forces on her and on every knot, as the solver adds them up, cancel to within 0.01 lb. That holds because the balance is checked on every call | That the solver always finds the balance, and has the right ropes, weights and sums. A separate sum checks her, every knot and every anchor's load, on generated rigs and on webs of 12 knots |
-| Cut lengths and rope left total the supply, in whole feet | Every rig keeps that total, and no change alters its supply. A change that's refused leaves the rig as it was | That the page gives each level its own rig, reads a saved one back, and shows these figures |
-| A tie does what the player asked | A tie between anchors, knots or places along ropes is refused exactly when they're one place or already on one rope, or the 12 knots or the supply would run out. The reason that's given is true. Otherwise the new rope joins those places, and the others change only by being knotted there. No rig has two ropes between the same two points | Finding the places under the pointer, the length that's cut for them, and the words of a refusal |
-| So does adjusting or removing a rope | A rope takes any length from 1 ft that the supply allows. A knot in a rope slides by just the feet asked for, whenever that leaves a foot on each side. Neither reties anything, or changes another rope's length. Removing a rope gives back at least its length | That the page changes the rope or knot that was picked. Which ropes fall, and which knots come out, when a rope is removed |
-| She takes the shortest way by rope from A to B | A route that's found leads from A to B along whole ropes of the rig, and passes no other anchor | That one is found if there is one, that it's the shortest, and which of two equally short ones it is |
-| A failed crossing names the first anchor overloaded, and where she stood | Every spot that's listed for her route is judged, in order. Given what's measured at each step, she stops at the first one with an overload, with rock, or with her feet below the picture. An overload there is always reported, then rock, then the valley. Of the anchors that are over there, the one that's named has the worst that's most pounds over its limit, or is the earlier of two, and one that held is never blamed. She succeeds exactly when every step is safe and every flag is touched | Listing the spots and the level's limits, measuring where she is, the loads, the rock and her reach, the words of the report, and that the page stops her at that step |
-| "Try her weight" shows each worst at its spot, and never more anywhere else | Given the loads at each step of her route, an anchor's worst is its load at the step that's given with it. No step has more, and every earlier step has less | That the table, the slider and the report use those steps, that a press goes to that one, and which worsts are red. The report's words are compared with a plain model, on generated loads |
-| A report never names a side of a flag that she didn't pass on | If the path of her shoulders starts left of a flag and ends right of it, the words for that flag say "above" only if some stride goes straight over it, and "below" only if one goes under. A stride through its very middle, give or take rounding, may count as either. (This is for paths within a million feet of the flag.) | That her path runs from A to B with every flag between them, where her shoulders are, which pass decides if she goes both over and under, and putting the missed flags' words into the report |
-| The hint's rig doesn't replace yours unasked | The page puts the hint's rig in place of a different one, that has any rope in it, only after a yes to a question. (This rests on Stet's experimental model of a page.) | What the question says, that a yes does bring the hint's rig, and that Undo brings yours back |
-| A player's crossing keeps to the limits | Every such crossing does, whether it's new, edited, read from a save or taken from a link. The check of a layout passes exactly when it's within them | That an edit changes what was asked, and is refused for no other cause. The reason that's given. Turning a layout into peaks, rocks and numbered flags |
-| A crossing that's shared or accepted can be won, star and all | A crossing's star always has a rig, cut from its supply, that gets her across it as it stands. That holds because the rig is tried whenever a star is set, read from a save or taken from a link. The level that's played is the one that was tried, with that rig as its hint and its length as the star. A setter's win takes the star exactly when it's the first or uses less rope, and a friend's never does. An edit that changes the layout withdraws it. There's something to share exactly when there's a star | That nothing counts until she's sent, that Undo brings a star back, and a friend's best |
-| The friend gets exactly what the setter set | A link's text reads back as the setter's name, layout, star and rig. If it's accepted, the crossing has just those, with an empty rig and no best, and can't be edited or renamed | That a good link is accepted and a damaged one refused, that the page copies and reads the whole text, and that the same link is listed once |
-| An edit loses no rope, and moves none to a different anchor | Cut lengths and rope left always total the crossing's supply. An edit that removes no anchor leaves every rope's length and ties, and every anchor's letter. If one goes, the rest keep their order and limits, and none of them gains a rope | Just which ropes go with an anchor, and that the rest keep their lengths and their anchors' places. Generated edits compare that with removing the ropes by hand |
-| A refused edit or link changes nothing, and no crossing changes another | A refused edit or name leaves the crossing and its rig as they were. The page deletes a crossing only after a yes to a question. (That rests on the same model of a page.) | That nothing is saved after a refusal, which crossing is deleted, and that each is saved apart, with matching names, two tabs or a spoiled save |
+| Ropes pull but never push, and a slack rope carries nothing | A rope's pull is never negative, and is zero when it's slack. By the formula that's used, a rope pulls once it's stretched by 0.001 ft, and never pushes its ends apart | How hard a taut rope pulls |
+| The whole web settles under her weight and the wind | No load is read until the solver finds that the forces on her and on every knot cancel, to within 0.01 lb. That's checked on every call | That the solver always gets there, and adds up the right forces. A separate sum checks it on generated rigs, and on webs of 12 knots |
+| Cut lengths and rope left total the supply, in whole feet | Every rig keeps that total, through every edit too. Rigging never changes the supply, and a change that's refused leaves the rig as it was | That each level gets its own rig |
+| A tie does what the player asked | A tie is refused just when its two places are the same or already on one rope, or it needs a 13th knot or more rope than is left. The reason that's given is true. Otherwise the new rope joins those places, and other ropes change only by being knotted there. No two ropes join the same two points | The length that's cut for a new rope |
+| So does adjusting or removing a rope | A rope takes any length from 1 ft that the supply allows. A knot in a rope slides by just the feet asked for, if that leaves a foot on each side. Neither reties anything, or changes another rope's length. Removing a rope gives back at least its length | Which ropes go and which stay when one is removed, and which knots come out |
+| She takes the shortest way by rope from A to B | Any route that she takes leads from A to B along the rig's ropes, and passes no other anchor | That a route is found if there is one, that it's the shortest, and which of two equally short ones it is |
+| A failed crossing names the first anchor overloaded, and where she stood | She stops at the first step with an overload, with rock, or with her feet below the picture. If several come at once, they count in that order. The anchor that's named is over its limit at that step. If several are, it's the one whose worst is most pounds over, or the earlier letter of two. She gets across exactly when every step is safe and every flag is touched | That the steps are the whole feet of her route, in order, and that each anchor is held to its own limit |
+| "Try her weight" shows each worst at its spot, and never more anywhere else | An anchor's worst is its greatest load at any step, and its spot is the first step with that load | That the table, the slider and the report agree on it |
+| A report never names a side of a flag that she didn't pass on | If her shoulders start left of a flag and end right of it, the word is "above" only if they went straight over it, and "below" only if they went straight under. A pass through its very middle may count as either | That she starts left of every flag and ends right of it, and which pass decides if she goes both over and under |
+| The hint's rig doesn't replace yours unasked | If you have tied a different rig, the page replaces it with the hint's only after a yes to a question | What the question says, that a yes does bring the hint's rig, and that Undo brings yours back |
+| A player's crossing keeps to the limits | Every such crossing does, whether it's new, edited, read from a save or taken from a link. The one exception is that the proof counts the spaces around a name, so a link can bring a blank one. A layout within the limits always passes their check | That an edit changes what was asked, and is refused for no other cause, with the right reason. Turning a layout into peaks, rocks and numbered flags |
+| A crossing that's shared or accepted can be won, star and all | The hint's rig fits the supply, and gets her across on just the star's length. That's checked whenever a star is set, read from a save or taken from a link. A setter's win takes the star exactly when it's the first or uses less rope, and a friend's never does. An edit that changes the layout withdraws it. A crossing can be shared exactly when it has a star | That nothing counts until she's sent, that a star outlasts rigging and reloads, that Undo brings it back, and a friend's best. **Nothing checks that the friend can tie a winning rig by hand,** and on some crossings they can't (see REVIEWS.md) |
+| The friend gets exactly what the setter set | A link's text reads back as the setter's name, layout, star and rig. A crossing that's accepted from it has just those, with nothing tied and no best, and can't be edited or renamed | That a good link is accepted and a damaged one refused, that the same link is listed once, and that the crossing stays locked after it's played or reloaded |
+| An edit loses no rope, and moves none to a different anchor | An edit that removes no anchor keeps every rope's length and ties, and every anchor's letter. If an anchor goes, the other anchors keep their order and limits, and none ends up with more ropes than it had | If an anchor goes, which ropes go with it, and that the rest keep their lengths and their anchors. Generated edits compare that with removing the ropes by hand |
+| A refused edit or link changes nothing, and no crossing changes another | A refused edit or name leaves the crossing and its rig as they were. The page deletes a crossing only after a yes to a question | That a refused link changes nothing, that the right crossing is deleted, and that no crossing changes another, even with matching names, two tabs or a spoiled save |
 
-The proofs say nothing of a call that panics. Besides indexes and overflow, four things are checked at run time, and panic if they're false: that a web balances within 2,000 rounds of the solver, that a span's length is from 0.01 ft to a million, that a rig which is put on a player's crossing has its supply, and that a verdict gets at least one step, with a load for each anchor. No rig is known to fail these, and a search for the slowest to settle found none that takes 300 rounds. If an edit or a change to a rig did fail one, the page would undo it before saving it. No test covers that undoing, and it leaves out the webs that are only drawn, between two steps and after an anchor tears out.
+The two proofs about a yes to a question rest on Stet's experimental model of a page. Some of those about pulls and flags leave out distances of over a million feet.
+
+The proofs say nothing of a call that panics, as one would if a web didn't settle within 2,000 rounds of the solver. No rig is known to cause a panic, and a search for the slowest to settle found none that takes 300 rounds. If an edit or a change to a rig did cause one, the page is written to undo that change before saving it, but no test covers this. Nor would it help with the webs that are only drawn, between two steps and after an anchor tears out.
 
 Tests also show that each level and its star can be won, and that only the first can be won with a single rope. Page tests read back the tables, the reports and some pixels of the picture. They also check that an overload's report fits a window of 1280 by 800 without moving "Send her across". Nothing checks what the sounds sound like, and no test has a browser that won't copy a link.
 
