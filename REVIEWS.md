@@ -27,3 +27,22 @@ README.md allows each of these, but each could hurt a player.
 4. **A setter can lose the winning rig for good, unasked.** Win a new crossing, take the rig down, raise A's limit to 301 lb, and reload. The star, the hint's rig and Undo are all gone, though that rig would still win.
 5. **One bad value in the save wipes all eight levels, with no notice.** With a saved rope of 0 ft on Gale, First Light opened without its rig or its star. The save had to be spoiled by hand.
 6. **An anchor can hide a flag's number,** as ropes and knots may not. A flag on an anchored tip is covered by the anchor's dial. With flags 3 ft above and below the tip, the anchor's figures cover the lower one's number.
+
+## 2027-01-08, of 656bba3
+
+The code is the same as above, so those findings stand, and this review looked elsewhere. Tried in Chromium, on the built page: pressing things where they're drawn, windows from 320 to 2560 pixels wide, dragging by touch, keys in fields and menus, rigs that only a setter can tie, plain HTTP, a browser that won't copy a link, blocked storage, a tab that's frozen or brought back by Back while another changes its crossing, closing just after a change, 200 crossings, and Undo after 1,010 changes. About 900 random actions were each undone and redone, and the results reloaded. Outside the page, 1,500 dense webs of up to 12 knots on 8 anchors all settled, between steps too.
+
+### Bugs
+
+1. **A crossing can be shared that needs a knot, where the friend can't tie one.** Unlike the first bug above, there's rope to spare.
+   - Input: on a new crossing, set the supply to 200 ft, move the flag to (54, 42), add a flag at (60, 38), and add a horn at (60, 10) with an anchor. Tie A–B, tie C to its middle, remove 1–B, and tie from B to knot 1. Remove the horn, which leaves the knot. Make A–1 and B–1 40 ft each, and send her. She gets across. Open the link in a fresh browser.
+   - Right answer: the friend can rig it and win, or else it isn't shared. The page tells them "It can be won, star and all." README.md says that "no knot can be tied where A and B are the only anchors", but the setter kept one.
+   - What it did: it accepted the link. The friend can tie only A–B, and no length from 76 to 200 ft reaches both flags. At 80 ft she passes above flag 1, and at 81 ft below flag 2. The one way to win is to take the hint's rig.
+2. **Pressing a knot that's drawn beside a flag can take hold of a rope instead.**
+   - Input: in a window of 1920 by 1080, take Night Web's hint, and lengthen E–2 to 18 ft. Knot 2 is drawn just above flag 4. Click its middle. Then remove 2–B, and drag from B to the same spot.
+   - Right answer: the click picks knot 2, and the drag ties B–2. README.md says to pick a knot to slide it, and to drag between anchors and knots.
+   - What it did: the click picked rope D–2. The drag made a new knot in that rope, leaving D–3 27 ft, 3–2 1 ft and B–3 28 ft. At 1280 by 800 the knot's middle works, but a click 4 pixels higher, still on the knot, picks rope E–2.
+
+### For the owner to decide
+
+1. **Ctrl+Z just after a typed edit looks like Undo, but doesn't bring the star back.** Win a new crossing on 81 ft. In Edit, type 400 for A's limit, and press Enter and then Ctrl+Z. The field reads 300 again, but leaving it counts as typing the old number, so the star, hint and link stay withdrawn. The next Undo sets the limit to 400, and only a second one restores the star. After an edit by a field's Up arrow, Ctrl+Z does nothing. Browsers keep that key for the field, but the help lists it as Undo, and README.md says that undoing an edit brings the star back.
