@@ -9,10 +9,6 @@ It's a web page written in Stet, and drawn on a 2D canvas. Stet's pages are expe
     stet prove
     stet release        # writes the site to site/dist
 
-## An open question
-
-**Should a report ever name an anchor that wasn't the first to go?** The ticket for "Worst" asks it to name the anchor whose worst is most pounds over its limit. SPEC.md says that a failed crossing names the first anchor overloaded and where the walker stood, and the ticket doesn't withdraw that. They clash when the anchor that most needs mending still holds at the foot where another tears out, and there SPEC.md's rule is kept. On Sky Bridge's hint with D–2 at 32 ft, C tears out first and is named, with its worst of 270 lb, though D's is 292 lb and both hold 260. The table shows both in red. To name D, SPEC.md would have to change, or the report could gain a sentence about it.
-
 ## How to play
 
 1. **Tie.** Drag between anchors, knots and ropes. A drag that starts or ends on a rope makes a knot.
@@ -79,7 +75,7 @@ Tests also show that each level and its star can be won, and that only the first
 - The web is settled at each whole foot of her route. She has no momentum, and nothing between those feet is judged: not loads, rock or flags. She touches a flag whose middle is within 2.5 ft of her shoulders at one of them, so the pale band narrows or breaks where she swings far in one step. So she can swing past a flag or clip rock between two steps, and of two anchors that go over within one step, the one that's named may have gone second.
 - An anchor's load is the vector sum of its ropes' pulls, rounded to a pound. It holds exactly its limit.
 - An anchor's worst is the greatest load that "Try her weight" shows for it on her whole route, even past rock, the valley or an overload. Of equal loads, the earliest counts. It's red when it's over the limit, and reads "–" when there's no route.
-- She stops at the first foot where any anchor is over. Of those that are over there, the report names the one whose worst is most pounds over its limit, or the earlier letter of two, and that one tears out in the picture. The report ends with that anchor's worst and its spot, unless the worst is at that same foot.
+- The report names the first anchor overloaded, even if one that still holds there would later go further over its limit. She stops at the first foot where any anchor is over. Of those that are over there, the report names the one whose worst is most pounds over its limit, or the earlier letter of two, and that one tears out in the picture. The report ends with that anchor's worst and its spot, unless the worst is at that same foot.
 - A crossing also fails if she misses a flag or runs into rock, and the report then says that every anchor held. Rock within 8 ft of A or B does her no harm, and ropes pass in front of rock.
 - She sinks into the valley, and the crossing fails, at the first whole foot where her feet are lower than the picture's bottom edge, 75 ft from its top. Exactly on the edge is safe. The report says where she stood, and that every anchor held.
 - If several things go wrong at one step, an overload is reported first, then rock, then the valley. After any of these, the picture shows where it happened, and her weight stays there while you mend the rig. "Try her weight" still covers the whole route.
@@ -87,7 +83,7 @@ Tests also show that each level and its star can be won, and that only the first
 - She weighs 150 lb. The web's own weight and windage are in its knots, at 2 lb each. A rope stretches 1% for each 400 lb.
 - A knot uses no rope, and a web has at most 12. Only one rope may join the same two points, and none may run from a rope's end to a place along it. So no knot can be tied where A and B are the only anchors, as on First Light. Rope that's left with no anchor to hang from goes back in the supply.
 - A knot slides along the first two neighbors in the table of ropes that run into it and out of it, such as A–1 and 1–B, even if they were cut separately. Removing the last other rope from the knot joins those two into one, unless a rope already joins their far ends. A knot with no such pair doesn't slide, and says so when it's picked.
-- Ropes and knots never hide a flag's number. Flags hang in front of ropes, and a knot that would cover a number is drawn just beside it.
+- Ropes and knots never hide a flag's number. Flags hang in front of ropes, and a knot that would cover a number is drawn just beside it. An anchor can hide one, with its dial or its figures.
 - Only each level's latest rig is saved, and not the one that earned its star, apart from a setter's. A saved rig that no longer suits its level opens empty, with no notice. One unreadable value in the save of the eight levels resets all eight, and its text is kept only under the key "progress.unread".
 
 ## The code

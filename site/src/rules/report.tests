@@ -189,7 +189,7 @@ test "of anchors that go over together, the one whose worst is furthest over is 
   )
 }
 
-// D would go on to take 292 lb, and also holds 260. See the open question in README.md.
+// D would go on to take 292 lb, and also holds 260, but C goes first.
 test "an anchor that still holds isn't named, though its worst is further over" {
   sky_bridge = level_named("Sky Bridge")
   expect ending(sky_bridge, let_out(sky_bridge, "D–2", 32)).starts_with(
