@@ -10,6 +10,17 @@ pub fn file_of(tab: BrowserTab) -> Text {
   "crossings/{json.parse(progress).at("open").text()}"
 }
 
+// Opens the page on a crossing that's saved like this.
+pub fn open_saved(crossing: Saved) -> BrowserTab {
+  tab = open_blank_tab()
+  tab.store(:local, "progress", `{"open":"kept"}`)
+  tab.visit("/")
+  tab.store_file("crossings/kept", json.encode(Record { order: 1, crossing }).bytes)
+  tab.reload()
+  tab.set_frame_rate(4)
+  tab
+}
+
 test "a new crossing has no star until she's sent, and then the least rope sets it" {
   set_time_limit(120s)
   tab = open_new()

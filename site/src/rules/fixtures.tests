@@ -44,6 +44,14 @@ pub fn rope(from: Point, to: Point, feet: rig.Feet) -> Rope { Rope { from, to, f
 
 pub fn cut_list(plan: Rig) -> List<Text> { plan.ropes.map(it => "{it.label()} {it.feet}") }
 
+// A line of 75 ft stretches across this gap of 76, and gets her over.
+pub const tight = Layout {
+  ..layout.first_light,
+  supply: 75,
+  anchors: layout.first_light.anchors.map(it => Bolt { ..it, limit: 1000 }),
+  flags: [at(60, 30)],
+}
+
 // Two flags with a spire between them, under two horns that carry C and D.
 pub const horns = Layout {
   ..layout.first_light,

@@ -9,6 +9,11 @@ pub fn won_on_81() -> Shared {
   crossed_on([83, 81, 83]).shared() else panic("it has a star")
 }
 
+// Only the setter could have tied this, before they cut the supply.
+pub fn won_on_75() -> Shared {
+  Shared { name: "Mine", layout: fixtures.tight, star: 75, ropes: [rope(start, finish, 75)] }
+}
+
 test "there's nothing to share until she's across" { expect crossed_on([76]).shared() is none }
 
 test "the friend plays the setter's level, with an empty rig and no best" {

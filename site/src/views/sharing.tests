@@ -1,5 +1,6 @@
 import test_tabs { BrowserTab, css, open_tab, wait }
-import ../player { anchors, cross, ropes, supply }
+import ../player { anchors, cross, dock, ropes, supply }
+import ../rules/custom { Role, Saved }
 import ../rules/link { won_on_81 }
 import ../setter { awards, choose_mine, listed, open_won, set, starred_at, title }
 import ../shelf { file_of }
@@ -7,6 +8,7 @@ import ../shelf { file_of }
 with test_tabs
 
 const not_yet = "Get her across this crossing as it stands, and then you can copy its link."
+const needs_76 = "It takes a supply of 76 ft to tie A to B."
 
 // Presses "Copy link", and returns the address that it copied, without the site.
 fn copied_link(tab: BrowserTab) -> Text? {
@@ -88,6 +90,7 @@ test "a link that's refused says why, and what's saved stays as it was" {
     (link.write(weak), "Its rig doesn't get her across on the star's length."),
     (link.write(thrifty), "Its rig doesn't get her across on the star's length."),
     (link.write(ample), "The supply has to be 50 to 400 ft."),
+    (link.write(link.won_on_75()), needs_76),
   ] {
     tab.visit("/#{text}")
     expect tab.is_visible("That link was refused. {reason}") and ropes(tab) == ["A–B 77 ft slack"]
@@ -109,4 +112,53 @@ test "the largest crossing goes through a link" {
   }
 
   expect supply(tab) == "400 ft cut + 0 ft left = 400 ft supply" and copied_link(tab) == address
+}
+
+test "a win earns a star and a link only once the supply can tie A to B" {
+  set_time_limit(180s)
+  tab = setter.open_new()
+  setter.tie_line(tab, 75)
+  tab.click("Edit")
+  for (field, text) in [
+    ("A holds", "1000"), ("B holds", "1000"), ("Flag 1 down", "30"), ("Supply, ft", "75"),
+  ] {
+    set(tab, field, text)
+  }
+
+  cross(tab)
+  no_star = "Every anchor held, on 75 ft of rope. That earns no star."
+  expect dock(tab) == ["She's across!", "{no_star} {needs_76}"] and awards(tab) == []
+  expect copied_link(tab) is none and tab.texts(css(".toast")) == [needs_76]
+
+  set(tab, "Supply, ft", "76")
+  cross(tab)
+  expect awards(tab) == starred_at(75)
+  friend = open_as_friend(copied_link(tab) else panic("it has a star"))
+  setter.tie_line(friend, 75)
+  cross(friend)
+  expect dock(friend)[1] == "Every anchor held, on 75 ft of rope. That earns the star."
+
+  set(tab, "B down", "32")
+  cross(tab)
+  expect dock(tab)[1] == "{no_star} It takes a supply of 77 ft to tie A to B." and awards(tab) == []
+}
+
+test "a saved crossing that a friend couldn't rig keeps its rig, and loses its star" {
+  set_time_limit(120s)
+  (won, cut, reason) = (link.won_on_75(), "A–B 75 ft", needs_76)
+  role = each(Role.setter, :friend(none))
+  tab = shelf.open_saved(Saved {
+    name: won.name,
+    layout: won.layout,
+    ropes: won.ropes,
+    star_ropes: won.ropes,
+    role,
+  })
+
+  expect title(tab) == "Mine" and awards(tab) == []
+  expect tab.texts(css("#ropes b, #ropes .stepper")).join(" ") == cut
+  expect copied_link(tab) is none and tab.is_visible(reason)
+  if role != :setter {
+    expect tab.texts(css(".briefing > p"))[0] == "This one came from a link."
+  }
 }
