@@ -2,7 +2,7 @@
 import json { Json }
 import ./crossing
 import ./edits { Edit }
-import ./layout { Flaw, Layout, is_within_limits }
+import ./layout { Flaw, Layout, Place, is_within_limits }
 import ./level { Level }
 import ./rig { Rig, Rope }
 
@@ -22,6 +22,12 @@ pub type Custom {
   claim @plan.ropes.sum(rope => rope.feet) + @plan.left == @layout.supply
   // The star's rig is cut from that supply, and gets her across the layout as it stands.
   claim if @star is some(star) { star.supply == @layout.supply and gets_across(@layout, star) }
+  // A friend starts with nothing tied, so the supply has to reach from A to B unstretched.
+  claim if @star is not none { reaches(@layout.supply, @layout.start, @layout.finish) }
+
+spec fn reaches(feet: Int, from: Place, to: Place) -> Bool {
+  feet * feet >= (to.x - from.x) * (to.x - from.x) + (to.y - from.y) * (to.y - from.y)
+}
 
 fn check_name(name: Str) {
   if not (1 <= name.char_count() <= 30) { fail Flaw.name }

@@ -1,3 +1,4 @@
+import ./aim
 import ./fixtures { rope }
 import ./layout { Crag, at }
 import ./rig { Feet, Rope, finish, start }
@@ -80,4 +81,32 @@ test "a crossing is restored as it was saved, but not with a star that can't be 
   expect saved.restore().star is none
   saved.layout.anchors[0].limit = 0
   expect saved.restore() fails Flaw.limit
+}
+
+type FarAcross = Int where 95 <= it <= 105
+type NearlyLevel = Int where 22 <= it <= 40
+
+test "a tight line's win is kept just if a friend can tie one" (x: FarAcross, y: NearlyLevel) {
+  gap = Layout { ..fixtures.tight, finish: at(x, y), flags: [at((22 + x) / 2, (31 + y) / 2)] }
+  needed = aim.feet_between(gap.start.vector(), gap.finish.vector())
+  set = Layout { ..gap, supply: needed - each(0, 1) }
+  ropes: List<Rope> = [rope(start, finish, needed - 1)]
+  expect gets_across(set, set.level().rig_of(ropes))
+
+  var friends = Rig(set.supply), can_tie = true
+  friends.tie(:at(start), :at(finish), needed) catch _ { can_tie = false }
+  expect stars_for(set, ropes) == [can_tie, can_tie, can_tie]
+}
+
+// Whether a rig gives a crossing its star when she's sent, when it's read from a save, and when it
+// comes in a link.
+fn stars_for(set: Layout, ropes: [Rope]) -> List<Bool> {
+  saved = Saved { name: "Mine", layout: set, ropes, star_ropes: ropes, role: :setter }
+  var sent = Saved { ..saved, star_ropes: [] }.restore(), is_accepted = true
+  sent.record_crossing()
+  _ = Shared { name: "Mine", layout: set, star: sent.plan.used(), ropes }.accept() catch _ {
+    is_accepted = false
+  }
+
+  [sent.star is not none, saved.restore().star is not none, is_accepted]
 }
