@@ -37,6 +37,27 @@ pub fn gets_across(layout: Layout, plan: Rig) -> Bool {
   crossing.attempt(layout.level(), plan)?.verdict.outcome == :crossed
 }
 
+// Why a friend couldn't rig a crossing by hand as its setter has, so that the win earns no star.
+pub type Snag = short_supply(needed: Int)
+
+pub table Snag.reason(self) -> Text {
+  :short_supply(needed) => "It takes a supply of {needed} ft to tie A to B."
+}
+
+fn snag_in(layout: Layout) -> Snag? {
+  proved require is_within_limits(layout)
+  claim (result is none) == reaches(layout.supply, layout.start, layout.finish)
+  claim if result is some(:short_supply(needed)) {
+    reaches(needed, layout.start, layout.finish)
+      and not reaches(needed - 1, layout.start, layout.finish)
+  }
+
+  needed = layout.gap_feet()
+  if layout.supply < needed { Snag.short_supply(needed) } else { none }
+}
+
+pub fn Custom.snag(self) -> Snag? { snag_in(@layout) }
+
 pub fn Custom.new(name: Str) -> Custom {
   check_name(name)
   plan = Rig(layout.first_light.supply)
@@ -58,7 +79,11 @@ pub fn Custom.level(self) -> Level {
   unwon = Level {
     ..@layout.level(),
     name: @name,
-    brief: "Get her across it as it stands, and you can share it.",
+    brief: if @role == :setter {
+      "Get her across it as it stands, and you can share it."
+    } else {
+      "This one came from a link."
+    },
   }
 
   star = @star else return unwon
@@ -103,17 +128,21 @@ pub fn Custom.apply(edit self, change: Edit) {
 }
 
 // She has been sent along the rig. That counts only if it gets her across, on less rope than
-// before.
+// before. A setter's win doesn't count if it has a snag.
 pub fn Custom.record_crossing(edit self) {
   spec was = old self
   spec is_least = if was.star is some(star) { was.plan.used() < star.used() }
-  spec sets_star = was.role == :setter and is_least and gets_across(was.layout, was.plan)
+  spec is_win = gets_across(was.layout, was.plan) and was.snag() is none
+  spec sets_star = was.role == :setter and is_least and is_win
   claim @star == if sets_star { some(@plan) } else { old @star }
   claim @name == old @name and @layout == old @layout and @plan == old @plan
 
   if @best() is some(best) and best <= @plan.used() { return }
   if not gets_across(@layout, @plan) { return }
-  if @role == :setter { @star = @plan } else { @role = :friend(@plan.used()) }
+  match @role {
+    :setter => if @snag() is none { @star = @plan }
+    :friend(_) => @role = :friend(@plan.used())
+  }
 }
 
 // A win isn't a step that Undo takes back. So a step that leaves the layout alone keeps the wins of
@@ -143,12 +172,13 @@ pub fn Saved.check(self) {
   @layout.check()
 }
 
-// Saved text may have been changed, so the star is kept only if its rig still gets her across.
+// Saved text may have been changed, so the star is kept only if its rig would still earn it.
 pub fn Saved.restore(self) -> Custom {
   @check()
   bare = @layout.level()
   winner = bare.rig_of(@star_ropes)
-  star = if gets_across(@layout, winner) { some(winner) } else { none }
+  is_earned = gets_across(@layout, winner) and snag_in(@layout) is none
+  star = if is_earned { some(winner) } else { none }
   Custom { name: @name, layout: @layout, plan: bare.rig_of(@ropes), star, role: @role }
 }
 
@@ -185,5 +215,6 @@ pub fn Shared.accept(self) -> Custom {
     fail Flaw.unwon
   }
 
+  if snag_in(@layout) is some(snag) { fail snag }
   Custom { name: @name, layout: @layout, plan: Rig(@layout.supply), star, role: :friend(none) }
 }

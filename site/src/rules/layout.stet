@@ -84,6 +84,12 @@ pub fn Layout.anchor_on(self, rock: Size) -> Size? {
   @anchors.find_where(anchor => anchor.seat == :rock(rock))
 }
 
+// The distance from A to B, rounded up.
+pub fn Layout.gap_feet(self) -> Int {
+  (across, down) = (@finish.x - @start.x, @finish.y - @start.y)
+  (across * across + down * down - 1).isqrt() + 1
+}
+
 fn Place.is_well_inside(self) -> Bool { 5 <= @x <= 115 and 5 <= @y <= 70 }
 
 fn Place.is_close_to(self, other: Place) -> Bool {

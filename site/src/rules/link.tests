@@ -53,7 +53,7 @@ test "a link is refused wherever it's cut off, and whichever character is change
 fn expect_refused(reason: Flaw, alter: fn(edit Shared)) {
   var shared = won_on_81()
   alter(edit shared)
-  expect open(write(shared)) fails found and found == reason
+  expect open(write(shared)) fails Flaw(found) and found == reason
 }
 
 test "so is a well-formed one that breaks a limit, or can't be won on its star's length" {

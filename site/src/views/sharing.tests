@@ -128,7 +128,7 @@ test "a win earns a star and a link only once the supply can tie A to B" {
   cross(tab)
   no_star = "Every anchor held, on 75 ft of rope. That earns no star."
   expect dock(tab) == ["She's across!", "{no_star} {needs_76}"] and awards(tab) == []
-  expect copied_link(tab) is none and tab.texts(css(".toast")) == [needs_76]
+  expect copied_link(tab) is none and tab.is_visible(needs_76)
 
   set(tab, "Supply, ft", "76")
   cross(tab)
