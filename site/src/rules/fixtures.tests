@@ -52,6 +52,9 @@ pub const tight = Layout {
   flags: [at(60, 30)],
 }
 
+// No single rope reaches both of these flags.
+pub const dip = Layout { ..layout.first_light, supply: 200, flags: [at(54, 42), at(60, 38)] }
+
 // Two flags with a spire between them, under two horns that carry C and D.
 pub const horns = Layout {
   ..layout.first_light,

@@ -14,6 +14,12 @@ pub fn won_on_75() -> Shared {
   Shared { name: "Mine", layout: fixtures.tight, star: 75, ropes: [rope(start, finish, 75)] }
 }
 
+// Nor this, before they removed a third anchor.
+pub fn won_on_a_knot() -> Shared {
+  ropes: List<rig.Rope> = [rope(start, :knot(1), 40), rope(finish, :knot(1), 40)]
+  Shared { name: "Mine", layout: fixtures.dip, star: 80, ropes }
+}
+
 test "there's nothing to share until she's across" { expect crossed_on([76]).shared() is none }
 
 test "the friend plays the setter's level, with an empty rig and no best" {

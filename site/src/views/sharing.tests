@@ -9,6 +9,7 @@ with test_tabs
 
 const not_yet = "Get her across this crossing as it stands, and then you can copy its link."
 const needs_76 = "It takes a supply of 76 ft to tie A to B."
+const needs_anchor = "It takes a third anchor to tie a knot."
 
 // Presses "Copy link", and returns the address that it copied, without the site.
 fn copied_link(tab: BrowserTab) -> Text? {
@@ -91,6 +92,7 @@ test "a link that's refused says why, and what's saved stays as it was" {
     (link.write(thrifty), "Its rig doesn't get her across on the star's length."),
     (link.write(ample), "The supply has to be 50 to 400 ft."),
     (link.write(link.won_on_75()), needs_76),
+    (link.write(link.won_on_a_knot()), needs_anchor),
   ] {
     tab.visit("/#{text}")
     expect tab.is_visible("That link was refused. {reason}") and ropes(tab) == ["A–B 77 ft slack"]
@@ -143,9 +145,45 @@ test "a win earns a star and a link only once the supply can tie A to B" {
   expect dock(tab)[1] == "{no_star} It takes a supply of 77 ft to tie A to B." and awards(tab) == []
 }
 
+test "a win on a knot earns a star and a link only while there's a third anchor" {
+  set_time_limit(180s)
+  tab = setter.open_new()
+  tab.click("Edit")
+  for (field, text) in [("Supply, ft", "200"), ("Flag 1 across", "54"), ("Flag 1 down", "42")] {
+    set(tab, field, text)
+  }
+
+  setter.add(tab, "flag", 60, 38)
+  setter.add(tab, "horn", 60, 10)
+  for button in ["Anchor on Horn 1", "Rig"] { tab.click(button) }
+  setter.tie_line(tab, 76)
+  player.drag(tab, (60.0, 10.0), (60.0, 31.0))
+  tab.click("Remove 1–B")
+  tab.click("Tie without dragging")
+  tab.type("From", "anchor B")
+  tab.type("To", "knot 1")
+  tab.click("Tie")
+  setter.adjust_to(tab, 40)
+  for button in ["Remove C–1", "Lengthen A–1", "Lengthen A–1"] { tab.click(button) }
+  cross(tab)
+  expect awards(tab) == starred_at(80)
+
+  for button in ["Edit", "Remove Horn 1"] { tab.click(button) }
+  expect setter.cut_list(tab) == "A–1 40 ft B–1 40 ft"
+  cross(tab)
+  no_star = "Every anchor held, on 80 ft of rope. That earns no star."
+  expect dock(tab) == ["She's across!", "{no_star} {needs_anchor}"] and awards(tab) == []
+  expect copied_link(tab) is none and tab.is_visible(needs_anchor)
+  tab.click("Undo")
+  expect anchors(tab).size == 3 and awards(tab) == starred_at(80)
+}
+
 test "a saved crossing that a friend couldn't rig keeps its rig, and loses its star" {
   set_time_limit(120s)
-  (won, cut, reason) = (link.won_on_75(), "A–B 75 ft", needs_76)
+  (won, cut, reason) = each(
+    (link.won_on_75(), "A–B 75 ft", needs_76),
+    (link.won_on_a_knot(), "A–1 40 ft B–1 40 ft", needs_anchor),
+  )
   role = each(Role.setter, :friend(none))
   tab = shelf.open_saved(Saved {
     name: won.name,
