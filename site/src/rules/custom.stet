@@ -24,6 +24,12 @@ pub type Custom {
   claim if @star is some(star) { star.supply == @layout.supply and gets_across(@layout, star) }
   // A friend starts with nothing tied, so the supply has to reach from A to B unstretched.
   claim if @star is not none { reaches(@layout.supply, @layout.start, @layout.finish) }
+  // With only A and B, all that they can tie is a rope from one to the other.
+  claim if @star is some(star) { @layout.anchors.size > 2 or is_unknotted(star) }
+
+spec fn is_unknotted(plan: Rig) -> Bool {
+  every rope in plan.ropes { rope.from is :anchor(_) and rope.to is :anchor(_) }
+}
 
 spec fn reaches(feet: Int, from: Place, to: Place) -> Bool {
   feet * feet >= (to.x - from.x) * (to.x - from.x) + (to.y - from.y) * (to.y - from.y)
