@@ -44,25 +44,31 @@ pub fn gets_across(layout: Layout, plan: Rig) -> Bool {
 }
 
 // Why a friend couldn't rig a crossing by hand as its setter has, so that the win earns no star.
-pub type Snag = short_supply(needed: Int)
+pub type Snag = short_supply(needed: Int) | no_third_anchor
 
 pub table Snag.reason(self) -> Text {
   :short_supply(needed) => "It takes a supply of {needed} ft to tie A to B."
+  :no_third_anchor      => "It takes a third anchor to tie a knot."
 }
 
-fn snag_in(layout: Layout) -> Snag? {
+fn snag_in(layout: Layout, plan: Rig) -> Snag? {
   proved require is_within_limits(layout)
-  claim (result is none) == reaches(layout.supply, layout.start, layout.finish)
+  spec has_supply = reaches(layout.supply, layout.start, layout.finish)
+  spec has_anchors = layout.anchors.size > 2 or is_unknotted(plan)
+  claim (result is none) == (has_supply and has_anchors)
+  claim (result == Snag.no_third_anchor) == (has_supply and not has_anchors)
   claim if result is some(:short_supply(needed)) {
     reaches(needed, layout.start, layout.finish)
       and not reaches(needed - 1, layout.start, layout.finish)
   }
 
   needed = layout.gap_feet()
-  if layout.supply < needed { Snag.short_supply(needed) } else { none }
+  if layout.supply < needed { return Snag.short_supply(needed) }
+  if layout.anchors.size == 2 and not plan.knots().is_empty() { return Snag.no_third_anchor }
+  none
 }
 
-pub fn Custom.snag(self) -> Snag? { snag_in(@layout) }
+pub fn Custom.snag(self) -> Snag? { snag_in(@layout, @plan) }
 
 pub fn Custom.new(name: Str) -> Custom {
   check_name(name)
@@ -183,7 +189,7 @@ pub fn Saved.restore(self) -> Custom {
   @check()
   bare = @layout.level()
   winner = bare.rig_of(@star_ropes)
-  is_earned = gets_across(@layout, winner) and snag_in(@layout) is none
+  is_earned = gets_across(@layout, winner) and snag_in(@layout, winner) is none
   star = if is_earned { some(winner) } else { none }
   Custom { name: @name, layout: @layout, plan: bare.rig_of(@ropes), star, role: @role }
 }
@@ -221,6 +227,6 @@ pub fn Shared.accept(self) -> Custom {
     fail Flaw.unwon
   }
 
-  if snag_in(@layout) is some(snag) { fail snag }
+  if snag_in(@layout, star) is some(snag) { fail snag }
   Custom { name: @name, layout: @layout, plan: Rig(@layout.supply), star, role: :friend(none) }
 }

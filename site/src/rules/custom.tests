@@ -110,3 +110,26 @@ fn stars_for(set: Layout, ropes: [Rope]) -> List<Bool> {
 
   [sent.star is not none, saved.restore().star is not none, is_accepted]
 }
+
+const knotted_line: List<Rope> = [rope(start, :knot(1), 40), rope(:knot(1), finish, 41)]
+
+test "a knot earns a star only with a third anchor, even one that it isn't tied to" {
+  var set = layout.first_light
+  expect gets_across(set, set.level().rig_of(knotted_line))
+  set.rocks.push(Crag { shape: :horn, tip: at(60, 10) })
+  expect stars_for(set, knotted_line) == [false, false, false]
+  set.anchors.push(layout.Bolt { seat: :rock(0), limit: 300 })
+  expect stars_for(set, knotted_line) == [true, true, true]
+}
+
+test "a win that earns no star leaves an earlier one, in the save too" {
+  var custom = crossed_on([83])
+  send(edit custom, knotted_line)
+  expect custom.snag() == Snag.no_third_anchor and custom.best() == 83
+  expect custom.saved().restore() == custom
+}
+
+test "of two snags, the supply is given" {
+  plan = fixtures.tight.level().rig_of([rope(start, :knot(1), 40), rope(:knot(1), finish, 35)])
+  expect snag_in(fixtures.tight, plan) == Snag.short_supply(76)
+}

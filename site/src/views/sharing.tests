@@ -1,6 +1,6 @@
 import test_tabs { BrowserTab, css, open_tab, wait }
 import ../player { anchors, cross, dock, ropes, supply }
-import ../rules/custom { Role, Saved }
+import ../rules/custom { Role, Saved, Shared }
 import ../rules/link { won_on_81 }
 import ../setter { awards, choose_mine, listed, open_won, set, starred_at, title }
 import ../shelf { file_of }
@@ -176,6 +176,19 @@ test "a win on a knot earns a star and a link only while there's a third anchor"
   expect copied_link(tab) is none and tab.is_visible(needs_anchor)
   tab.click("Undo")
   expect anchors(tab).size == 3 and awards(tab) == starred_at(80)
+}
+
+test "a friend's copy that has lost its star keeps their best, and never promises a link" {
+  set_time_limit(120s)
+  Shared { name, layout, ropes: cut, .. } = link.won_on_a_knot()
+  tab = shelf.open_saved(Saved { name, layout, ropes: cut, star_ropes: cut, role: :friend(81) })
+  expect awards(tab) == ["Your best is 81 ft"]
+  cross(tab)
+  expect dock(tab)[1] == "Every anchor held, on 80 ft of rope."
+  expect awards(tab) == ["Your best is 80 ft"]
+  tab.click("Take it all down")
+  expect copied_link(tab) is none
+  expect tab.is_visible("This crossing has lost its star, so it has no link.")
 }
 
 test "a saved crossing that a friend couldn't rig keeps its rig, and loses its star" {
