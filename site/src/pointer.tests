@@ -1,5 +1,10 @@
 import test_tabs { BrowserTab, css, open_tab, wait }
+import ./draw/flags
 import ./player { anchor_a, anchor_b, canvas, color_at, pixels, point }
+import ./rules/level { Level }
+import ./rules/levels
+import ./rules/rig { Rig }
+import ./rules/web
 import ./setter { place }
 
 with test_tabs
@@ -128,4 +133,65 @@ test "rock is painted where it's dropped, and Escape leaves it where it was" {
   player.drag(tab, anchor_a, (40.0, 31.0))
   player.drag(tab, (70.0, 10.0), (70.0, 50.0))
   expect shows_rock(tab, 27.0, 35.0) and shows_rock(tab, 70.0, 35.0)
+}
+
+fn picked(tab: BrowserTab) -> List<Text> { tab.texts(css(".adjuster small, .adjuster b")) }
+
+fn click(tab: BrowserTab, at: Vector) {
+  point(tab, (at.x, at.y))
+  tab.pointer_down()
+  tab.pointer_up()
+}
+
+// The feet in one of the pixels that knots are measured in.
+fn pen_pixel(tab: BrowserTab) -> F64 { (1.0 / pixels(tab, 1.0)).clamp(0.11, 0.22) }
+
+// Finds the middle of a knot that hangs here, and makes sure that it's drawn there.
+fn drawn_middle(tab: BrowserTab, level: Level, hanging_at: Vector) -> Vector {
+  middle = flags.clear_of_numbers(level.flags, hanging_at, 16.0 * pen_pixel(tab))
+  for side in [-5.0, 5.0] {
+    expect color_at(tab, middle.x + side * pen_pixel(tab), middle.y).b > 230
+  }
+
+  middle
+}
+
+fn hanging(level: Level, plan: Rig, knot: Int) -> Vector {
+  web.hang(level, plan).points.get(:knot(knot)) else panic("there's such a knot")
+}
+
+// Night Web's hint with E–2 at 18 ft, where knot 2 hangs on flag 4's number.
+fn knot_on_a_flag() -> (Level, Rig) {
+  night_web = levels.all[7]
+  var plan = night_web.rig_of(night_web.sample_rig)
+  plan.resize(6, 18)
+  (night_web, plan)
+}
+
+test "a knot that's drawn beside a flag is picked and tied to there" {
+  set_time_limit(120s)
+  (night_web, plan) = knot_on_a_flag()
+  tab = player.open_still(night_web, plan)
+  tab.resize(1280, 800)
+  wait(1s)
+  above = xy(0.0, -4.0 / pixels(tab, 1.0))
+  click(tab, drawn_middle(tab, night_web, hanging(night_web, plan, 2)) + above)
+  expect picked(tab).first() == "Slide knot 2"
+
+  tab.press("escape")
+  tab.resize(1920, 1080)
+  wait(1s)
+  middle = drawn_middle(tab, night_web, hanging(night_web, plan, 2))
+  click(tab, middle)
+  expect picked(tab).first() == "Slide knot 2"
+
+  tab.click("Remove 2–B")
+  b = (102.0, 40.0)
+  spot = (middle.x, middle.y)
+  for (from, to, name) in [(b, spot, "B–2"), (spot, b, "2–B")] {
+    wait(1s)
+    player.drag(tab, from, to)
+    expect picked(tab) == ["Rope {name}", "27 ft"] and shows_ropes(tab, "7 ropes")
+    tab.click("Undo")
+  }
 }
