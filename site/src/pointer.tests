@@ -1,6 +1,8 @@
+import math
 import test_tabs { BrowserTab, css, open_tab, wait }
 import ./draw/flags
 import ./player { anchor_a, anchor_b, canvas, color_at, pixels, point }
+import ./rules/crossing
 import ./rules/level { Level }
 import ./rules/levels
 import ./rules/rig { Rig }
@@ -194,4 +196,43 @@ test "a knot that's drawn beside a flag is picked and tied to there" {
     expect picked(tab) == ["Rope {name}", "27 ft"] and shows_ropes(tab, "7 ropes")
     tab.click("Undo")
   }
+}
+
+// A knot is 8.5 of the pen's pixels from its middle to its rim. In the largest window, that's more
+// than the pointer's reach.
+test "every knot is picked right out to its rim, in a window of any size" {
+  set_time_limit(180s)
+  (width, height) = each((360, 740), (1280, 800), (1920, 1080), (3200, 1900))
+  (night_web, plan) = knot_on_a_flag()
+  tab = player.open_still(night_web, plan)
+  tab.resize(width, height)
+  wait(1s)
+  rim = 8.5 * pen_pixel(tab) - 1.0 / pixels(tab, 1.0)
+  middles = [1, 2].map(knot => drawn_middle(tab, night_web, hanging(night_web, plan, knot)))
+  for eighth in 0..8 {
+    angle = F64(eighth) * math.tau / 8.0
+    for index, middle in middles {
+      click(tab, middle + xy(angle.cos(), angle.sin()) * rim)
+      expect picked(tab).first() == "Slide knot {index + 1}"
+    }
+  }
+}
+
+test "so is a knot that has fallen with its anchor, even if it's back before the press ends" {
+  set_time_limit(120s)
+  sky_bridge = levels.all[5]
+  tab = player.open_sample(6)
+  for _ in 0..2 { tab.click("Shorten C–1") }
+  var plan = sky_bridge.rig_of(sky_bridge.sample_rig)
+  plan.resize(3, plan.ropes[3].feet - 2)
+  step = crossing.attempt(sky_bridge, plan)?.last_step() else panic("there's a route")
+  wreck = web.hang(sky_bridge, plan, stance: step.spot.stance(plan), near: step.web, torn: 2)
+  player.cross(tab)
+  wait(2s)
+  middle = drawn_middle(tab, sky_bridge, wreck.points.get(:knot(1)) else panic("it's still tied"))
+  point(tab, (middle.x, middle.y))
+  tab.pointer_down()
+  wait(each(0s, 2s))
+  tab.pointer_up()
+  expect picked(tab).first() == "Slide knot 1"
 }
