@@ -69,6 +69,7 @@ fn draw_frame(pen: Pen, shown: Web, time: F64) {
 
 // The flags hang in front of the ropes, so that their numbers can be read.
 fn draw_web(pen: Pen, shown: Web, time: F64) {
+  pointer.note_drawn(shown)
   ropes.draw(pen, game.level, shown)
   flags.draw(pen, game.level, walk.in_reach, walk.touched, time)
   ropes.draw_knots(pen, game.level, shown)

@@ -1,13 +1,19 @@
 // Turns presses and drags on the picture into changes to the rig, or while editing, to the layout.
 import widgets/toasts
+import ./draw/anchors
+import ./draw/pen
+import ./draw/ropes
 import ./game
-import ./rules/aim { Grip, Handle }
+import ./rules/aim { Dot, Grip, Handle }
 import ./rules/level
+import ./rules/rig { Point }
 import ./rules/vector { Vector, xy }
+import ./rules/web { Web }
 import ./walk
 
-// A drag keeps positions and not holds, since the rig may change before it ends.
-data Drag { id: Int, from: Vector, has_moved: Bool = false }
+// A drag keeps positions and not holds, since the rig may change before it ends. But if it
+// began on an anchor or a knot, it keeps that `point` for as long as there is one.
+data Drag { id: Int, from: Vector, point: Point?, has_moved: Bool = false }
 
 var drag: Drag? = none
 var position: Vector? = none
@@ -15,8 +21,21 @@ var position: Vector? = none
 // How near, in feet, the pointer has to be to take hold of something.
 var radius = 0.0
 
-pub live hovered = if walk.phase == :walking { none } else { grip_near(@position) }
-live held = grip_near(@drag?.from)
+// The pen's pixel, on the picture that's being pointed at.
+var pixel = 0.0
+
+// The web as it was last drawn, which may be swinging or falling.
+var drawn: Web? = none
+
+pub fn note_drawn(shown: Web) { @drawn = shown }
+
+pub live hovered = if walk.phase == :walking {
+  none
+} else {
+  grip_for(point_under(@position), @position)
+}
+
+live held = grip_for(@drag?.point, @drag?.from)
 
 pub live handles: List<Handle> = match game.own {
   some(crossing) if game.is_editing and walk.phase != :walking => aim.handles(crossing.layout)
@@ -25,8 +44,22 @@ pub live handles: List<Handle> = match game.own {
 
 pub live hovered_handle = handle_near(@position)
 
-fn grip_near(at: Vector?) -> Grip? {
-  if game.is_editing { none } else { aim.nearest(walk.grips, try at, @radius) }
+// A knot that's on the move is found where it's drawn, or else where it will be once it rests.
+fn point_under(at: Vector?) -> Point? {
+  pointer = try at
+  aim.point_under(dots_of(@drawn else walk.shown), pointer)
+    else aim.point_under(dots_of(walk.shown), pointer)
+}
+
+fn dots_of(shown: Web) -> List<Dot> {
+  anchors.dots(game.level, @pixel) + ropes.knot_dots(game.level, shown, @pixel)
+}
+
+// The grip of the point that's under the pointer, or else whatever is near it.
+fn grip_for(point: Point?, at: Vector?) -> Grip? {
+  if game.is_editing { return none }
+  under = walk.grips.first_where(grip => grip.hold is :at(found) and found == point)
+  under else aim.nearest(walk.grips, try at, @radius)
 }
 
 fn handle_near(at: Vector?) -> Handle? { aim.nearest_handle(@handles, try at, @radius) }
@@ -49,6 +82,7 @@ fn follow(event: PointerEvent) -> Vector {
   feet_per_pixel = level.width / event.width
   at = xy(event.x, event.y) * feet_per_pixel
   @radius = (if event.touch { 22.0 } else { 17.0 }) * feet_per_pixel
+  @pixel = pen.pixel_for(event.width.round())
   @position = at
   at
 }
@@ -59,7 +93,7 @@ pub fn press(event: PointerEvent) {
   // While she walks, the web moves too much to take hold of.
   if walk.phase == :walking or event.button != 0 or is_second_finger(event) { return }
   from = follow(event)
-  @drag = Drag { id: event.id, from }
+  @drag = Drag { id: event.id, from, point: point_under(from) }
 }
 
 pub fn move(event: PointerEvent) {

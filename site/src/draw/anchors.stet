@@ -1,16 +1,27 @@
 // Each anchor is a dial, which fills as its load nears its limit.
+import ../rules/aim { Dot }
 import ../rules/level { Level, width }
 import ../rules/report
 import ../rules/vector { xy }
 import ./color { gold, green, ink, red, white }
 import ./pen { Pen }
 
+const dial_pixels = 13.0
+
+pub fn dots(level: Level, pixel: F64) -> List<Dot> {
+  List.filled_by(level.anchors.size, index => Dot {
+    point: :anchor(u8(index)),
+    middle: level.anchors[index].position,
+    radius: dial_pixels * pixel,
+  })
+}
+
 pub fn draw(pen: Pen, level: Level, loads: [Int]) {
   for index, anchor in level.anchors {
     (center, load) = (anchor.position, loads[index])
     share = F64(load) / F64(anchor.limit)
     tone = if load > anchor.limit { red } else if share > 0.8 { gold } else { green }
-    pen.disc(center, 13.0 * pen.pixel, ink.css())
+    pen.disc(center, dial_pixels * pen.pixel, ink.css())
     pen.ring(center, 10.5 * pen.pixel, white.css(opacity: 0.4), 3.0 * pen.pixel)
     if load > 0 {
       pen.ring(center, 10.5 * pen.pixel, tone.css(), 3.0 * pen.pixel, share: share)

@@ -8,6 +8,8 @@ import ../rules/vector { Vector }
 // `pixel` is the feet across one pixel, for things that have to stay legible on a small screen.
 pub data Pen { context: CanvasRenderingContext2D, pixel: F64 }
 
+pub fn pixel_for(canvas_width: F64) -> F64 { (level.width / canvas_width).clamp(0.11, 0.22) }
+
 // Wipes the canvas, and gives it as many pixels as it covers on the screen.
 pub fn Pen.fresh(canvas: HTMLCanvasElement) -> Pen? {
   context = try canvas.get_context("2d")
@@ -24,7 +26,7 @@ pub fn Pen.fresh(canvas: HTMLCanvasElement) -> Pen? {
   context.clear_rect(0, 0, level.width + 1.0, level.height + 1.0)
   context.line_cap = :round
   context.line_join = :round
-  Pen { context, pixel: (level.width / F64(canvas.client_width)).clamp(0.11, 0.22) }
+  Pen { context, pixel: pixel_for(F64(canvas.client_width)) }
 }
 
 pub fn Pen.trace(self, points: [Vector]) {

@@ -1,4 +1,5 @@
 // The ropes, colored by their pull, and the knots between them.
+import ../rules/aim { Dot }
 import ../rules/drape
 import ../rules/level { Level }
 import ../rules/vector { Vector }
@@ -25,13 +26,22 @@ pub fn draw(pen: Pen, level: Level, shown: Web) {
   }
 }
 
-pub fn draw_knots(pen: Pen, level: Level, shown: Web) {
+pub fn knot_dots(level: Level, shown: Web, pixel: F64) -> List<Dot> {
+  var dots = List<Dot>()
   for point, hanging_at in shown.points {
     if point is :anchor(_) { continue }
-    position = flags.clear_of_numbers(level.flags, hanging_at, 16.0 * pen.pixel)
-    pen.disc(position, 8.5 * pen.pixel, ink.css())
-    pen.disc(position, 7.0 * pen.pixel, white.css())
-    pen.text(point.label(), position, ink.css(), size: 10.0)
+    middle = flags.clear_of_numbers(level.flags, hanging_at, 16.0 * pixel)
+    dots.push(Dot { point, middle, radius: 8.5 * pixel })
+  }
+
+  dots
+}
+
+pub fn draw_knots(pen: Pen, level: Level, shown: Web) {
+  for dot in knot_dots(level, shown, pen.pixel) {
+    pen.disc(dot.middle, dot.radius, ink.css())
+    pen.disc(dot.middle, 7.0 * pen.pixel, white.css())
+    pen.text(dot.point.label(), dot.middle, ink.css(), size: 10.0)
   }
 }
 

@@ -4,7 +4,7 @@ import ./edits { Part }
 import ./layout { Layout, Place }
 import ./level { Level }
 import ./report
-import ./rig { Feet, Hold, Rig }
+import ./rig { Feet, Hold, Point, Rig }
 import ./vector { Vector }
 import ./web { Web }
 
@@ -31,6 +31,15 @@ pub fn grips(level: Level, shown: Web) -> List<Grip> {
 pub fn nearest(among: [Grip], pointer: Vector, radius: F64) -> Grip? {
   close = among.filter(grip => grip.position.distance_to(pointer) <= radius)
   close.min_by(grip => (grip.hold is not :at(_), grip.position.distance_to(pointer)))
+}
+
+// An anchor or a knot as it's drawn, which for a knot isn't always where it hangs.
+pub data Dot { point: Point, middle: Vector, radius: F64 }
+
+// If the pointer is on any of the dots, it means the one whose middle is nearest.
+pub fn point_under(dots: [Dot], pointer: Vector) -> Point? {
+  if not dots.any(dot => dot.middle.distance_to(pointer) <= dot.radius) { return none }
+  dots.min_by(dot => dot.middle.distance_to(pointer))?.point
 }
 
 // A new rope is cut to the fewest whole feet that reach.
