@@ -167,3 +167,42 @@ test "the editor stays put as the star is withdrawn" {
   set(tab, "Supply, ft", "120")
   expect awards(tab) == [] and tab.bounding_box("Add") == button
 }
+
+test "Ctrl+Z in a field takes back the edit that was made there, and brings back the star" {
+  set_time_limit(120s)
+  tab = open_won()
+  tab.click("Edit")
+  set(tab, "A holds", "400")
+  for key in ["ctrl+z", "tab"] {
+    tab.press(key)
+    expect tab.value("A holds") == "300" and awards(tab) == starred_at(81)
+  }
+
+  tab.click("Copy link")
+  expect tab.is_visible("The link is copied.")
+  tab.click("Redo")
+  expect tab.value("A holds") == "400"
+  tab.click("Undo")
+  tab.focus("A holds")
+  for (key, pounds) in [("up", "301"), ("ctrl+z", "300"), ("ctrl+shift+z", "301")] {
+    tab.press(key)
+    expect tab.value("A holds") == pounds
+    expect awards(tab) == if pounds == "300" { starred_at(81) } else { [] }
+  }
+}
+
+test "it takes back a new flag or name too, but only the typing in a field that's half typed" {
+  set_time_limit(120s)
+  tab = open_won()
+  tab.click("Edit")
+  add(tab, "flag", 50, 35)
+  expect tab.is_visible("Flag 2")
+  tab.press("ctrl+z")
+  expect not tab.is_visible("Flag 2") and awards(tab) == starred_at(81)
+  set(tab, "Name", "Mine")
+  tab.press("ctrl+z")
+  expect title(tab) == "My crossing 1" and tab.value("Name") == "My crossing 1"
+  tab.type("A holds", "400")
+  tab.press("ctrl+z")
+  expect cut_list(tab) == "A–B 81 ft" and awards(tab) == starred_at(81)
+}
