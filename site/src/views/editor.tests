@@ -1,4 +1,4 @@
-import test_tabs { css, wait }
+import test_tabs { BrowserTab, css, wait }
 import ../player { anchors, choose_level, cross, dock, ropes, supply }
 import ../setter {
   add, awards, choose_mine, cut_list, open_new, open_won, place, set, starred_at, tie_line, title,
@@ -205,4 +205,79 @@ test "it takes back a new flag or name too, but only the typing in a field that'
   tab.type("A holds", "400")
   tab.press("ctrl+z")
   expect cut_list(tab) == "A–B 81 ft" and awards(tab) == starred_at(81)
+}
+
+// A field of each kind that the editor has, with an entry for it. "Down" adds a flag.
+const entries = [
+  ("Name", "Mine"), ("Supply, ft", "120"), ("Wind, mph →", "-3"), ("Across", "70"), ("Down", "20"),
+  ("B holds", "250"), ("A across", "25"), ("Horn 1 down", "12"), ("Flag 1 down", "50"),
+]
+
+// What's saved of the crossing, and what the fields that show it hold.
+fn state(tab: BrowserTab) -> List<Text> {
+  saved = tab.stored_file(file_of(tab))?.text() else panic("it was saved")
+  shown = entries.filter(((field, _)) => field != "Across" and field != "Down")
+  [saved] + shown.map(((field, _)) => tab.value(field))
+}
+
+fn open_with_horn() -> BrowserTab {
+  tab = open_new()
+  tab.click("Edit")
+  add(tab, "horn", 45, 10)
+  tab.type("New", "flag")
+  tab
+}
+
+test "in every kind of field, the keys for Undo and Redo do just what the buttons do" {
+  set_time_limit(180s)
+  tab = open_with_horn()
+  before = state(tab)
+  for (field, text) in entries {
+    set(tab, field, text)
+    after = state(tab)
+    expect after != before
+    for (key, expected) in [
+      ("ctrl+z", before),
+      ("ctrl+shift+z", after),
+      ("ctrl+shift+z", after),
+      ("ctrl+z", before),
+      ("tab", before),
+    ] {
+      tab.press(key)
+      expect state(tab) == expected
+    }
+
+    tab.click("Redo")
+    expect state(tab) == after
+    tab.click("Undo")
+    expect state(tab) == before
+  }
+}
+
+test "while one is half typed, Undo's key drops the typing, and neither key changes anything else" {
+  set_time_limit(180s)
+  tab = open_with_horn()
+  earlier = state(tab)
+  set(tab, "Supply, ft", "110")
+  before = state(tab)
+  set(tab, "Name", "Later")
+  tab.click("Undo")
+  for (field, text) in entries[..] + [("B holds", ""), ("Down", "-")] {
+    entered = tab.value(field)
+    tab.type(field, text)
+    typed = state(tab)
+    tab.press("ctrl+shift+z")
+    expect state(tab) == typed and typed[0] == before[0]
+    tab.press("ctrl+z")
+    expect state(tab) == before and tab.value(field) == entered
+
+    // With the typing gone, the keys are the buttons again.
+    for (key, expected) in [("ctrl+z", earlier), ("ctrl+shift+z", before), ("tab", before)] {
+      tab.press(key)
+      expect state(tab) == expected
+    }
+  }
+
+  tab.click("Add")
+  expect place(tab, "Flag 1") == "(45, 10)"
 }
