@@ -38,3 +38,14 @@ pub fn press(event: KeyEvent) {
     }
   }
 }
+
+// In the editor's fields, Undo and Redo are the game's, unless something is half typed. The browser
+// never gets those keys, since its own history runs back through edits that have been made.
+pub fn press_in_field(event: KeyEvent, is_half_typed: Bool, drop_typing: fn()) {
+  if not event.in_text_field { return }
+  steps = commands.filter(command => command.id is :undo | :redo)
+  match @listener.press(KeyEvent { ..event, in_text_field: false }, steps) else return {
+    :undo => if is_half_typed { drop_typing() } else { game.undo_change() }
+    else => if not is_half_typed { game.redo_change() }
+  }
+}

@@ -1,8 +1,10 @@
 // The fields that set a crossing of the player's own.
+import browser
 import fields
 import icons
 import extra/data_table { column }
 import ../game
+import ../keys
 import ../rules/edits { Part }
 import ../rules/layout { Crag, Layout, Place, at }
 import ../rules/report { anchor_name }
@@ -11,14 +13,17 @@ import ./icon_button { IconButton }
 pub view Editor(name: Str, layout: Layout) {
   <div class="editor" tabindex="-1">
     <div class="settings">
-      <label>"Name" <input value={name} on.change={game.rename(value)}/></label>
+      <label>
+        "Name"
+        <input value={name} on.change={game.rename(value)} on.keydown={press_key(event, name)}/>
+      </label>
       <label>
         "Supply, ft"
-        <input type="number" value={layout.supply} on.change={game.apply(:supply(value))}/>
+        <NumberField number={layout.supply} on.change={game.apply(:supply(value))}/>
       </label>
       <label>
         "Wind, mph →"
-        <input type="number" value={layout.wind_mph} on.change={game.apply(:wind(value))}/>
+        <NumberField number={layout.wind_mph} on.change={game.apply(:wind(value))}/>
       </label>
     </div>
     <AddForm/>
@@ -26,6 +31,19 @@ pub view Editor(name: Str, layout: Layout) {
     if not layout.rocks.is_empty() { <Rocks layout={layout}/> }
     <Flags layout={layout}/>
   </div>
+}
+
+// A field is half typed if it doesn't hold what was last entered. 0400 is as good as 400.
+fn press_key(event: KeyEvent, entered: Str) {
+  field = browser.event_of(event.handle)?.target?.as<HTMLInputElement>() else return
+  is_entered = field.value == entered or field.value_as_number == entered.to_float()
+  keys.press_in_field(event, not is_entered, () => retype(field, entered))
+}
+
+// If its value were just set, the browser would take the old typing to be still under way.
+fn retype(field: HTMLInputElement, text: Str) {
+  field.select()
+  _ = document.exec_command(:insert_text, text)
 }
 
 // An anchor, a rock or a flag. `index` is its place in the layout's list of those.
@@ -136,19 +154,33 @@ view PlaceTable(kind: Str, rows: List<Row>, last_column: data_table.Column, last
   </data_table.Table>
 }
 
-view NumberField(label: Str, number: Int, on.change: Int) {
-  <input type="number" aria-label={label} value={number} on.change={on.change(value)}/>
+view NumberField(label: Str? = none, number: Int, on.change: Int) {
+  <input
+    type="number"
+    aria-label={label}
+    value={number}
+    on.change={on.change(value)}
+    on.keydown={press_key(event, "{number}")}
+  />
 }
 
 type Addition = flag | spire | horn
 
 view AddForm() {
   var addition = Addition.flag
-  var across: Int? = 50
-  var down: Int? = 35
+  var entered = at(50, 35)
+  var across: Int? = @entered.x
+  var down: Int? = @entered.y
+  live is_half_typed = @across != @entered.x or @down != @entered.y
+
+  fn drop_typing() {
+    @across = @entered.x
+    @down = @entered.y
+  }
 
   fn add() {
     place = at(@across else return, @down else return)
+    @entered = place
     game.apply(match @addition {
       :flag => :add_flag(place)
       :spire => :add_rock(Crag { shape: :spire, tip: place })
@@ -156,7 +188,10 @@ view AddForm() {
     })
   }
 
-  <form on.submit={add()}>
+  <form
+    on.submit={add()}
+    on.keydown={keys.press_in_field(event, @is_half_typed, () => drop_typing())}
+  >
     <label>
       "New"
       <select value={edit @addition}>

@@ -281,3 +281,35 @@ test "while one is half typed, Undo's key drops the typing, and neither key chan
   tab.click("Add")
   expect place(tab, "Flag 1") == "(45, 10)"
 }
+
+test "a number that's entered with a leading zero isn't half typed" {
+  tab = open_with_horn()
+  before = state(tab)
+  set(tab, each("Wind, mph →", "Down"), "025")
+  expect state(tab) != before
+  tab.press("ctrl+z")
+  expect state(tab) == before
+}
+
+test "a new part is half typed until it's added, and its menu takes Undo's key just once" {
+  tab = open_with_horn()
+  before = state(tab)
+  tab.type("Across", "70")
+  tab.press_in("Down", "ctrl+z")
+  expect state(tab) == before and tab.value("Across") == "45"
+  tab.click("Add")
+  tab.press_in("New", "ctrl+z")
+  expect state(tab) == before
+}
+
+test "typing that's dropped leaves no mark on its field, and doesn't spoil the next entry" {
+  tab = open_with_horn()
+  set(tab, "A holds", "400")
+  entered = state(tab)
+  tab.type("A holds", each("500", "170.5"))
+  tab.press("ctrl+z")
+  expect tab.count(css("input:invalid")) == 0 and tab.is_focused("A holds")
+  tab.press("ctrl+z")
+  set(tab, "A holds", "400")
+  expect state(tab) == entered and tab.count(css(".toast, [role=alert]:not(:empty)")) == 0
+}
