@@ -80,7 +80,12 @@ test "an old save opens, and a crossing that's spoiled costs nothing else" {
   tab.click("New crossing")
   tie_line(tab, 77)
   text = tab.stored_file(file)?.text() else panic("it was saved")
-  tab.store_file(file, each(text[..40], text.replace(`"supply":100`, `"supply":-1`)).bytes)
+  spoiled = each(
+    text[..40],
+    text.replace(`"supply":100`, `"supply":-1`),
+    text.replace("My crossing 1", "   "),
+  )
+  tab.store_file(file, spoiled.bytes)
   tab.reload()
   expect listed(tab) == ["My crossing 2", "1 crossing couldn't be read."]
   expect ropes(tab) == ["A–B 77 ft slack"] and tab.count(css(".levels .starred")) == 1

@@ -91,6 +91,7 @@ test "a link that's refused says why, and what's saved stays as it was" {
     (link.write(weak), "Its rig doesn't get her across on the star's length."),
     (link.write(thrifty), "Its rig doesn't get her across on the star's length."),
     (link.write(ample), "The supply has to be 50 to 400 ft."),
+    (link.write(Shared { ..won_on_81(), name: "   " }), "A name has to have 1 to 30 characters."),
     (link.write(link.won_on_75()), needs_76),
     (link.write(link.won_on_a_knot()), needs_anchor),
   ] {
