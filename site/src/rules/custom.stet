@@ -1,5 +1,6 @@
 // A crossing that a player has set, with the rig that's on it and the win that sets its star.
 import json { Json }
+import unicode
 import ./crossing
 import ./edits { Edit }
 import ./layout { Flaw, Layout, Place, is_within_limits }
@@ -18,6 +19,8 @@ pub type Custom {
   pub readonly role: Role,
 }
   claim 1 <= @name.char_count() <= 30 and is_within_limits(@layout)
+  // There's more to a name than the spaces around it.
+  claim not unicode.trim(@name).is_empty()
   // The cut lengths and the rope that's left total the supply that the setter chose.
   claim @plan.ropes.sum(rope => rope.feet) + @plan.left == @layout.supply
   // The star's rig is cut from that supply, and gets her across the layout as it stands.
