@@ -39,7 +39,7 @@ spec fn reaches(feet: Int, from: Place, to: Place) -> Bool {
 }
 
 fn check_name(name: Str) {
-  if not (1 <= name.char_count() <= 30) { fail Flaw.name }
+  if not (1 <= name.char_count() <= 30) or unicode.trim(name).is_empty() { fail Flaw.name }
 }
 
 pub fn gets_across(layout: Layout, plan: Rig) -> Bool {
@@ -123,7 +123,8 @@ pub fn Custom.rerig(edit self, plan: Rig) {
 }
 
 pub fn Custom.rename(edit self, name: Str) {
-  claim succeeds == (old @role == :setter and 1 <= name.char_count() <= 30)
+  spec is_blank = unicode.trim(name).is_empty()
+  claim succeeds == (old @role == :setter and 1 <= name.char_count() <= 30 and not is_blank)
   claim if fails { identical(self, old self) } else { self == Custom { ..old self, name } }
 
   if @role != :setter { fail Flaw.locked }

@@ -76,6 +76,12 @@ test "so is a well-formed one that breaks a limit, or can't be won on its star's
   expect_refused(:unwon, it => it.ropes.push(rope(start, :anchor(255), Int.max_value())))
 }
 
+test "a name is refused as blank just if the editor would refuse it" {
+  expect_refused(:name, it => it.name = each("", "   ", "\t\n", "\u{a0}\u{3000}", "\u{feff}"))
+  name = each(" x ", "\u{200b}")
+  expect open(write(Shared { ..won_on_81(), name })).name == name
+}
+
 test "numbers in a link are whole" {
   contents = json.encode(won_on_81())
   expect open(seal(contents)) succeeds
