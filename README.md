@@ -28,13 +28,20 @@ Each level has a hint and a rig that works, and the page asks before it puts tha
 - There are one to six flags, right of A and left of B, numbered from left to right and then downward.
 - Tips and flags lie 5 to 115 across and 5 to 70 down. Rocks and flags may overlap.
 
-An edit that breaks one of these, or sets the supply below what's cut, is refused with its reason. Ropes keep their lengths and ties when things move. Removing an anchor, or its rock, removes its ropes as the player would, from the top of the table down. Later anchors move up a letter, and keep their ropes. Undo and Redo cover edits and rigging together, and a drag is one step.
+An edit that breaks one of these, or sets the supply below what's cut, is refused with its reason. Ropes keep their lengths and ties when things move. Removing an anchor, or its rock, removes its ropes as the player would, from the top of the table down. Later anchors move up a letter, and keep their ropes. Undo and Redo cover edits and rigging together, and a drag is one step. Their keys do the same in the editor's fields, unless something is half typed. Then Undo's key drops that typing, and Redo's does nothing. The place of a new flag or rock is half typed until it's added.
 
 **Sharing.** The setter's win on the least rope, the earlier of equals, sets the star and is the hint's rig. Until then there's neither, and "Copy link" says why it can't. Any edit but renaming withdraws the star, hint, best and link. Undoing it brings them back, but typing the old number again doesn't. An edit that changes nothing withdraws nothing, and nor does undoing some rigging or a new name.
 
-The link holds the whole crossing after its `#`, so no server sees it. If the browser won't copy it, the page shows it. Opening it adds the crossing with an empty rig, to play but not to edit, even in the setter's own browser. The same link again just opens it, while a link that was copied after a new name or a better win is another crossing. A friend's wins set only their best, and they can pass the same link on. A link is refused, with a notice, if it's damaged, breaks a limit, or its rig doesn't get her across on exactly the star's length.
+A friend starts with nothing tied, so a setter's win earns no star in two cases:
 
-**Keeping.** The browser keeps each of these crossings apart, with its own rig and best, even where names match. Deleting one asks first. One that can't be read is left out of the list, and costs no other. A saved star is dropped if its rig no longer gets her across. They don't count toward the eight stars.
+1. The supply is less than the distance from A to B, rounded up to a whole foot.
+2. The rig has a knot, while A and B are the only anchors.
+
+The report then gives the first reason that applies, no best or hint is set, and any earlier star stays. While there's no star, "Copy link" gives the reason that applies to the rig that's up. Beyond these two checks, "can be won" means by the hint's rig.
+
+The link holds the whole crossing after its `#`, so no server sees it. If the browser won't copy it, the page shows it. Opening it adds the crossing with an empty rig, to play but not to edit, even in the setter's own browser. The same link again just opens it, while a link that was copied after a new name or a better win is another crossing. A friend's wins set only their best, and they can pass the same link on. A link is refused, with a notice, if it's damaged, breaks a limit or has a blank name, if its rig doesn't get her across on exactly the star's length, or if that win would earn no star.
+
+**Keeping.** The browser keeps each of these crossings apart, with its own rig and best, even where names match. Deleting one asks first. One that can't be read, or has a blank name, is left out of the list, and costs no other. A saved star is dropped if its rig would no longer earn it, and the rig that's up stays. A friend's copy that loses its star keeps their best, but has no hint or link. These crossings don't count toward the eight stars.
 
 ## The rules, and how they're checked
 
@@ -51,13 +58,14 @@ Three things go for every rule below:
 | Cut lengths and rope left total the supply, in whole feet | Every rig keeps that total, through every edit too. Rigging never changes the supply, and a change that's refused leaves the rig as it was | That each level gets its own rig |
 | A tie does what the player asked | A tie is refused just when its two places are the same or already on one rope, or it needs a 13th knot or more rope than is left. The reason that's given is true. Otherwise the new rope joins those places, and other ropes change only by being knotted there. No two ropes join the same two points | The length that's cut for a new rope |
 | So does adjusting or removing a rope | A rope takes any length from 1 ft that the supply allows. A knot in a rope slides by just the feet asked for, if that leaves a foot on each side. Neither reties anything, or changes another rope's length. Removing a rope gives back at least its length | Which ropes go and which stay when one is removed, and which knots come out |
+| Pressing a knot never takes hold of a rope | Nothing | All of it, round each knot's rim in windows from 360 to 3,200 pixels wide, and on a knot that has fallen |
 | She takes the shortest way by rope from A to B | Any route that she takes leads from A to B along the rig's ropes, and passes no other anchor | That a route is found if there is one, that it's the shortest, and which of two equally short ones it is |
 | A failed crossing names the first anchor overloaded, and where she stood | She stops at the first step with an overload, with rock, or with her feet below the picture. If several come at once, they count in that order. The anchor that's named is over its limit at that step. If several are, it's the one whose worst is most pounds over, or the earlier letter of two. She gets across exactly when every step is safe and every flag is touched | That the steps are the whole feet of her route, in order, and that each anchor is held to its own limit |
 | "Try her weight" shows each worst at its spot, and never more anywhere else | An anchor's worst is its greatest load at any step, and its spot is the first step with that load | That the table, the slider and the report agree on it |
 | A report never names a side of a flag that she didn't pass on | If her shoulders start left of a flag and end right of it, the word is "above" only if they went straight over it, and "below" only if they went straight under. A pass through its very middle may count as either | That she starts left of every flag and ends right of it, and which pass decides if she goes both over and under |
 | The hint's rig doesn't replace yours unasked | If you have tied a different rig, the page replaces it with the hint's only after a yes to a question | What the question says, that a yes does bring the hint's rig, and that Undo brings yours back |
-| A player's crossing keeps to the limits | Every such crossing does, whether it's new, edited, read from a save or taken from a link. The one exception is that the proof counts the spaces around a name, so a link can bring a blank one. A layout within the limits always passes their check | That an edit changes what was asked, and is refused for no other cause, with the right reason. Turning a layout into peaks, rocks and numbered flags |
-| A crossing that's shared or accepted can be won, star and all | The hint's rig fits the supply, and gets her across on just the star's length. That's checked whenever a star is set, read from a save or taken from a link. A setter's win takes the star exactly when it's the first or uses less rope, and a friend's never does. An edit that changes the layout withdraws it. A crossing can be shared exactly when it has a star | That nothing counts until she's sent, that a star outlasts rigging and reloads, that Undo brings it back, and a friend's best. **Nothing checks that the friend can tie a winning rig by hand,** and on some crossings they can't (see REVIEWS.md) |
+| A player's crossing keeps to the limits | Every such crossing does, whether it's new, edited, read from a save or taken from a link. None has a blank name. A layout within the limits always passes their check | That an edit changes what was asked, and is refused for no other cause, with the right reason. Turning a layout into peaks, rocks and numbered flags |
+| A crossing that's shared or accepted can be won, star and all | The hint's rig fits the supply, and gets her across on just the star's length. That's checked whenever a star is set, read from a save or taken from a link. No crossing has a star if its supply is less than the distance from A to B, or if the star's rig has a knot and there's no third anchor. A setter's win takes the star exactly when neither of those applies and it's the first or uses less rope, and a friend's never does. An edit that changes the layout withdraws it. A crossing can be shared exactly when it has a star | That nothing counts until she's sent, that a star outlasts rigging and reloads, that Undo brings it back, and a friend's best. That such a supply is enough for the page to tie A to B, that a good star is kept when it's read back, and the words of the reasons. **Beyond those two checks, nothing says that the friend can tie a winning rig by hand** |
 | The friend gets exactly what the setter set | A link's text reads back as the setter's name, layout, star and rig. A crossing that's accepted from it has just those, with nothing tied and no best, and can't be edited or renamed | That a good link is accepted and a damaged one refused, that the same link is listed once, and that the crossing stays locked after it's played or reloaded |
 | An edit loses no rope, and moves none to a different anchor | An edit that removes no anchor keeps every rope's length and ties, and every anchor's letter. If an anchor goes, the other anchors keep their order and limits, and none ends up with more ropes than it had | If an anchor goes, which ropes go with it, and that the rest keep their lengths and their anchors. Generated edits compare that with removing the ropes by hand |
 | A refused edit or link changes nothing, and no crossing changes another | A refused edit or name leaves the crossing and its rig as they were. The page deletes a crossing only after a yes to a question | That a refused link changes nothing, that the right crossing is deleted, and that no crossing changes another, even with matching names, two tabs or a spoiled save |
@@ -84,6 +92,7 @@ Tests also show that each level and its star can be won, and that only the first
 - A knot uses no rope, and a web has at most 12. Only one rope may join the same two points, and none may run from a rope's end to a place along it. So no knot can be tied where A and B are the only anchors, as on First Light. Rope that's left with no anchor to hang from goes back in the supply.
 - A knot slides along the first two neighbors in the table of ropes that run into it and out of it, such as A–1 and 1–B, even if they were cut separately. Removing the last other rope from the knot joins those two into one, unless a rope already joins their far ends. A knot with no such pair doesn't slide, and says so when it's picked.
 - Ropes and knots never hide a flag's number. Flags hang in front of ropes, and a knot that would cover a number is drawn just beside it. An anchor can hide one, with its dial or its figures.
+- Pointing anywhere on a knot, as it's drawn, means that knot, for a click and for either end of a drag. Where knots or anchors are drawn over each other, the nearest middle wins. A new rope is cut to where the knot really hangs, and the ring that marks a knot is drawn there.
 - Only each level's latest rig is saved, and not the one that earned its star, apart from a setter's. A saved rig that no longer suits its level opens empty, with no notice. One unreadable value in the save of the eight levels resets all eight, and its text is kept only under the key "progress.unread".
 
 ## The code
