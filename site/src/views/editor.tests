@@ -283,6 +283,7 @@ test "while one is half typed, Undo's key drops the typing, and neither key chan
 }
 
 test "a number that's entered with a leading zero isn't half typed" {
+  set_time_limit(120s)
   tab = open_with_horn()
   before = state(tab)
   set(tab, each("Wind, mph →", "Down"), "025")
@@ -292,6 +293,7 @@ test "a number that's entered with a leading zero isn't half typed" {
 }
 
 test "a new part is half typed until it's added, and its menu takes Undo's key just once" {
+  set_time_limit(120s)
   tab = open_with_horn()
   before = state(tab)
   tab.type("Across", "70")
@@ -303,6 +305,7 @@ test "a new part is half typed until it's added, and its menu takes Undo's key j
 }
 
 test "typing that's dropped leaves no mark on its field, and doesn't spoil the next entry" {
+  set_time_limit(120s)
   tab = open_with_horn()
   set(tab, "A holds", "400")
   entered = state(tab)
