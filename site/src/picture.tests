@@ -2,9 +2,10 @@ import test_tabs { wait }
 import ./player { color_at, open_still, open_with_line }
 import ./rules/crossing
 import ./rules/drape
+import ./rules/fixtures { recut }
 import ./rules/level { Level }
 import ./rules/levels
-import ./rules/rig { Feet, Rig, Rope }
+import ./rules/rig { Feet }
 import ./rules/vector { Vector, xy }
 import ./rules/verdict
 import ./rules/web
@@ -29,11 +30,6 @@ test "an anchor's dial shows its share of the limit" {
   tab.type("Try her weight", "41")
   wait(1s)
   expect color_at(tab, 22.0, 32.4).g > 200 and color_at(tab, 20.6, 31.0).g < 150
-}
-
-// The hint's rig, with its ropes at these lengths.
-fn recut(level: Level, lengths: [Feet]) -> Rig {
-  level.rig_of(List.filled_by(lengths.size, i => Rope { ..level.sample_rig[i], feet: lengths[i] }))
 }
 
 // In one foot of rope her shoulders swing from (24.6, 39.5) to (28.4, 39.7). The first point here

@@ -3,6 +3,7 @@ import test_tabs { BrowserTab, css, open_tab, wait }
 import ./draw/flags
 import ./player { anchor_a, anchor_b, canvas, color_at, pixels, point }
 import ./rules/crossing
+import ./rules/fixtures { hanging, recut_one }
 import ./rules/level { Level }
 import ./rules/levels
 import ./rules/rig { Rig }
@@ -158,16 +159,10 @@ fn drawn_middle(tab: BrowserTab, level: Level, hanging_at: Vector) -> Vector {
   middle
 }
 
-fn hanging(level: Level, plan: Rig, knot: Int) -> Vector {
-  web.hang(level, plan).points.get(:knot(knot)) else panic("there's such a knot")
-}
-
 // Night Web's hint with E–2 at 18 ft, where knot 2 hangs on flag 4's number.
 fn knot_on_a_flag() -> (Level, Rig) {
   night_web = levels.all[7]
-  var plan = night_web.rig_of(night_web.sample_rig)
-  plan.resize(6, 18)
-  (night_web, plan)
+  (night_web, recut_one(night_web, "E–2", 18))
 }
 
 test "a knot that's drawn beside a flag is picked and tied to there" {
@@ -223,8 +218,7 @@ test "so is a knot that has fallen with its anchor, even if it's back before the
   sky_bridge = levels.all[5]
   tab = player.open_sample(6)
   for _ in 0..2 { tab.click("Shorten C–1") }
-  var plan = sky_bridge.rig_of(sky_bridge.sample_rig)
-  plan.resize(3, plan.ropes[3].feet - 2)
+  plan = recut_one(sky_bridge, "C–1", 32)
   step = crossing.attempt(sky_bridge, plan)?.last_step() else panic("there's a route")
   wreck = web.hang(sky_bridge, plan, stance: step.spot.stance(plan), near: step.web, torn: 2)
   player.cross(tab)

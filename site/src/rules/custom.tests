@@ -1,19 +1,7 @@
 import ./aim
-import ./fixtures { rope }
+import ./fixtures { crossed_on, rope, send }
 import ./layout { Crag, at }
 import ./rig { Feet, Rope, finish, start }
-
-pub fn send(edit custom: Custom, ropes: [Rope]) {
-  custom.rerig(custom.level().rig_of(ropes))
-  custom.record_crossing()
-}
-
-// A new crossing, once she has been sent along lines of these lengths.
-pub fn crossed_on(lengths: [Feet]) -> Custom {
-  var custom = Custom("Mine")
-  for feet in lengths { send(edit custom, [rope(start, finish, feet)]) }
-  custom
-}
 
 fn star_after(lengths: [Feet]) -> Int? {
   custom = crossed_on(lengths)

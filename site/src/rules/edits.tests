@@ -1,20 +1,20 @@
 import random
 import ./fixtures { cut_list, ending, horns, horns_ropes, rope }
 import ./layout { at, first_light }
-import ./levels { expect_balance_throughout }
 import ./rig { Hold, Point, Rope, finish, start }
+import ./statics { expect_balance_throughout }
 
-fn line() -> Rig { first_light.level().rig_of([rope(start, finish, 83)]) }
-fn web() -> Rig { horns.level().rig_of(horns_ropes) }
+fn plain_rig() -> Rig { first_light.level().rig_of([rope(start, finish, 83)]) }
+fn horns_rig() -> Rig { horns.level().rig_of(horns_ropes) }
 
 test "the supply can come down to what's cut, and no further" {
-  expect apply(first_light, line(), :supply(82)) fails Flaw.below_cut
-  (_, plan) = apply(first_light, line(), :supply(83))
+  expect apply(first_light, plain_rig(), :supply(82)) fails Flaw.below_cut
+  (_, plan) = apply(first_light, plain_rig(), :supply(83))
   expect (plan.used(), plan.left, plan.supply) == (83, 0, 83)
 }
 
 test "a flag that's added on the left is flag 1, and A can't be moved up to it" {
-  (flagged, plan) = apply(first_light, line(), :add_flag(at(40, 20)))
+  (flagged, plan) = apply(first_light, plain_rig(), :add_flag(at(40, 20)))
   expect ending(flagged.level(), plan).ends_with("she passed below flag 1.")
   expect apply(flagged, plan, :move(:seat(:start), at(40, 31))) fails Flaw.stray_flag
   expect apply(flagged, plan, :add_flag(at(98, 40))) fails Flaw.stray_flag
@@ -23,7 +23,7 @@ test "a flag that's added on the left is flag 1, and A can't be moved up to it" 
 }
 
 test "a rope keeps its length when its anchor moves" {
-  (wider, plan) = apply(first_light, line(), :move(:seat(:finish), at(104, 31)))
+  (wider, plan) = apply(first_light, plain_rig(), :move(:seat(:finish), at(104, 31)))
   expect cut_list(plan) == ["A–B 83"]
   expect ending(wider.level(), plan)
     == "Anchor A was overloaded | It took 306 lb, and holds 300 lb. "
@@ -32,7 +32,7 @@ test "a rope keeps its length when its anchor moves" {
 }
 
 test "when an anchor or its rock goes, the next one takes its letter and keeps its rope" {
-  (fewer, plan) = apply(horns, web(), each(Edit.remove_rock(1), :remove_anchor(1)))
+  (fewer, plan) = apply(horns, horns_rig(), each(Edit.remove_rock(1), :remove_anchor(1)))
   expect fewer.level().anchors[2..] == horns.level().anchors[3..]
   expect cut_list(plan) == ["A–1 46", "1–B 46", "C–1 26"] and plan.left == 42
   expect ending(fewer.level(), plan).ends_with("she passed below flag 2.")
@@ -42,14 +42,14 @@ test "when an anchor or its rock goes, the next one takes its letter and keeps i
 }
 
 test "an anchor on an earlier rock still takes the next letter" {
-  (more, plan) = apply(horns, web(), :add_anchor(0))
-  expect more.level().anchors[..4] == horns.level().anchors and plan == web()
+  (more, plan) = apply(horns, horns_rig(), :add_anchor(0))
+  expect more.level().anchors[..4] == horns.level().anchors and plan == horns_rig()
   expect more.level().anchors[4].position == at(60, 44).vector()
   expect apply(more, plan, :add_anchor(0)) fails Flaw.close_anchors
 }
 
 // Any edit that the page could ask for. Its numbers may be a little out of range.
-pub fn random_edit(edit dice: random.Rng, layout: Layout) -> Edit {
+fn random_edit(edit dice: random.Rng, layout: Layout) -> Edit {
   place = at(dice.below(120), dice.below(75))
   (flag, rock) = (dice.below(layout.flags.size), dice.below(max(layout.rocks.size, 1)))
   match dice.below(if layout.rocks.is_empty() { 10 } else { 16 }) {
@@ -71,7 +71,7 @@ pub fn random_edit(edit dice: random.Rng, layout: Layout) -> Edit {
 }
 
 // Tries to tie a rope between two of the anchors, knots and ropes.
-pub fn random_tie(edit dice: random.Rng, layout: Layout, edit plan: Rig) {
+fn random_tie(edit dice: random.Rng, layout: Layout, edit plan: Rig) {
   points = List.filled_by(layout.anchors.size, i => Point.anchor(u8(i))) + plan.knots()
   holds = points.map(point => Hold.at(point))
     + List.filled_by(plan.ropes.size, i => Hold.along(i, plan.ropes[i].feet / 2))
@@ -95,7 +95,7 @@ fn by_place(layout: Layout, plan: Rig) -> List<Text> {
 test "through any edits, ropes stay on their anchors or go as the player would take them" (
   seed: u32,
 ) {
-  var layout = copy horns, plan = web(), dice = random.new(seed)
+  var layout = copy horns, plan = horns_rig(), dice = random.new(seed)
   for _ in 0..60 {
     random_tie(edit dice, layout, edit plan)
     change = random_edit(edit dice, layout)

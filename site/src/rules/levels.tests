@@ -1,7 +1,8 @@
 import random
 import ./aim
 import ./crossing
-import ./statics { expect_balance }
+import ./fixtures { recut }
+import ./statics { expect_balance_throughout }
 import ./web
 
 fn gets_across(level: Level, ropes: [Rope]) -> Bool {
@@ -22,8 +23,8 @@ const thrifty: List<List<Feet>> = [
 
 test "each star can be earned" {
   index = each(0..all.size)
-  (level, lengths) = (all[index], thrifty[index])
-  ropes = List.filled_by(lengths.size, i => Rope { ..level.sample_rig[i], feet: lengths[i] })
+  level = all[index]
+  ropes = recut(level, thrifty[index]).ropes
   expect gets_across(level, ropes) and level.par is some(par) and ropes.sum(it => it.feet) <= par
 }
 
@@ -63,29 +64,6 @@ fn play(level: Level, edit plan: rig.Rig, move: Move) {
     :resize(index, feet) => if count > 0 { plan.resize(Int(index) % count, feet) }
     :slide(knot, feet) => plan.slide(:knot(knot % 4), feet)
     :remove(index) => if count > 0 { plan.remove(Int(index) % count) }
-  }
-}
-
-// Checks every web that the page can show of a rig: each step, between steps, and after a fall.
-pub fn expect_balance_throughout(level: Level, plan: rig.Rig) {
-  expect_balance(level, plan, web.hang(level, plan), none)
-  walk = crossing.attempt(level, plan) else return
-  expect walk.steps.first()?.web.walker == level.anchors[0].position
-  expect walk.steps.last()?.web.walker == level.anchors[1].position
-  for step in walk.steps {
-    expect_balance(level, plan, step.web, step.spot.stance(plan))
-  }
-
-  for i in 1..=walk.verdict.last {
-    stance = walk.steps[i].spot.stance(plan, short_by: [0.06, 0.5, 0.94][i % 3])
-    in_stride = web.hang(level, plan, stance: stance, near: walk.steps[i - 1].web)
-    expect_balance(level, plan, in_stride, stance)
-  }
-
-  if walk.verdict.outcome is :overloaded(torn) {
-    stance = walk.last_step().spot.stance(plan)
-    wreck = web.hang(level, plan, stance: stance, near: walk.last_step().web, torn: torn)
-    expect_balance(level, plan, wreck, stance, torn: torn)
   }
 }
 
@@ -129,6 +107,6 @@ test "a rig that's slow to settle still comes to rest" {
 
 test "so does one with every rope hauled in to a foot" {
   level = all[each(0..all.size)]
-  plan = level.rig_of(level.sample_rig.map(it => Rope { ..it, feet: 1 }))
+  plan = recut(level, List.filled(level.sample_rig.size, 1))
   expect_balance_throughout(level, plan)
 }

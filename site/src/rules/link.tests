@@ -1,24 +1,8 @@
-import ./custom { Saved, crossed_on, send }
-import ./fixtures { horns, horns_ropes, rope }
-import ./layout { Bolt, Crag, at }
+import ./custom { Saved }
+import ./fixtures { crossed_on, horns, horns_ropes, rope, send, won_on_81 }
+import ./layout { at }
 import ./level { Level }
 import ./rig { finish, start }
-
-// A new crossing that has been won on 81 ft.
-pub fn won_on_81() -> Shared {
-  crossed_on([83, 81, 83]).shared() else panic("it has a star")
-}
-
-// Only the setter could have tied this, before they cut the supply.
-pub fn won_on_75() -> Shared {
-  Shared { name: "Mine", layout: fixtures.tight, star: 75, ropes: [rope(start, finish, 75)] }
-}
-
-// Nor this, before they removed a third anchor.
-pub fn won_on_a_knot() -> Shared {
-  ropes: List<rig.Rope> = [rope(start, :knot(1), 40), rope(finish, :knot(1), 40)]
-  Shared { name: "Mine", layout: fixtures.dip, star: 80, ropes }
-}
 
 test "there's nothing to share until she's across" { expect crossed_on([76]).shared() is none }
 
@@ -86,20 +70,4 @@ test "numbers in a link are whole" {
   contents = json.encode(won_on_81())
   expect open(seal(contents)) succeeds
   expect open(seal(contents.replace(each(":22", ":81", ":300"), ":81.5"))) fails Flaw.damaged
-}
-
-// Every list is full, and the whole supply is cut, most of it into a tangle that hangs from H.
-pub fn largest() -> Shared {
-  var full = layout.Layout { ..horns, supply: 400, flags: horns.flags + horns.flags + horns.flags }
-  for tip in [at(5, 70), at(115, 5), at(88, 5)] { full.rocks.push(Crag { shape: :horn, tip }) }
-
-  for rock in [0, 3, 4, 5] { full.anchors.push(Bolt { seat: :rock(rock), limit: 1000 }) }
-  var plan = full.level().rig_of(horns_ropes)
-  for knot in 2..=12 {
-    plan.add(rope(:anchor(7), :knot(knot), 3))
-    for earlier in 2..knot { plan.add(rope(:knot(earlier), :knot(knot), 4)) }
-  }
-
-  plan.resize(4, 3 + plan.left)
-  Shared { name: "🏔".repeat(30), layout: full, star: 400, ropes: plan.ropes }
 }

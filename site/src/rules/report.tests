@@ -1,16 +1,9 @@
-import ./fixtures { ending, gap, line, step_at }
+import ./fixtures { ending, gap, line, recut_one, step_at }
 import ./levels
 import ./vector { Vector, xy }
 
 fn level_named(name: Str) -> Level {
   levels.all.first_where(level => level.name == name) else panic("no such level")
-}
-
-// The hint's rig, with one of its ropes at another length.
-fn let_out(level: Level, label: Str, feet: Int) -> Rig {
-  var plan = level.rig_of(level.sample_rig)
-  plan.resize(plan.ropes.find_where(rope => rope.label() == label) else panic("no such rope"), feet)
-  plan
 }
 
 const she_passed = "Every anchor held and she reached B, but she passed"
@@ -22,9 +15,9 @@ test "a line that dips under a flag and climbs steeply beside it passes below" {
 
 test "so does a knotted web" {
   (hold_down, night_web) = (level_named("Hold-Down"), level_named("Night Web"))
-  expect ending(hold_down, let_out(hold_down, "1–B", 56))
+  expect ending(hold_down, recut_one(hold_down, "1–B", 56))
     == "She missed 3 flags | {she_passed} below flag 1 and below flag 2 and below flag 3."
-  expect ending(night_web, let_out(night_web, "D–1", 32))
+  expect ending(night_web, recut_one(night_web, "D–1", 32))
     == "She missed 2 flags | {she_passed} below flag 1 and below flag 2."
 }
 
@@ -104,7 +97,9 @@ test "however far a rope is let out, no report names a side that she never passe
   for feet in 76..=level.supply { plans.push(line(feet)) }
   spare = level.rig_of(level.sample_rig).left
   for rope in level.sample_rig {
-    for extra in 1..=spare { plans.push(let_out(level, rope.label(), rope.feet + extra)) }
+    for extra in 1..=spare {
+      plans.push(recut_one(level, rope.label(), rope.feet + extra))
+    }
   }
 
   for plan in plans {
@@ -137,7 +132,7 @@ test "the spire stops her, unless she sinks before she comes to it" {
 
 test "an overload ends with the worst, which may be on a later rope" {
   sky_bridge = level_named("Sky Bridge")
-  expect ending(sky_bridge, let_out(sky_bridge, "C–1", 32))
+  expect ending(sky_bridge, recut_one(sky_bridge, "C–1", 32))
     == "Anchor C was overloaded | It took 265 lb, and holds 260 lb. "
       + "She stood 7 ft along the rope from anchor A to knot 1. "
       + "At worst it would take 288 lb, 16 ft along the rope from knot 1 to knot 2."
@@ -145,7 +140,7 @@ test "an overload ends with the worst, which may be on a later rope" {
 
 test "the anchor that's named is the furthest over, though another takes more" {
   hold_down = level_named("Hold-Down")
-  plan = let_out(hold_down, "C–1", 8)
+  plan = recut_one(hold_down, "C–1", 8)
   walk = crossing.attempt(hold_down, plan) else panic("there's a route")
   expect List.filled_by(3, anchor => verdict.worst_on(walk.steps, anchor).load) == [785, 722, 722]
   expect ending(hold_down, plan)
@@ -183,7 +178,7 @@ test "a worst at a knot or an anchor is said to be there, and one that's no grea
 // Before she steps on, C is 454 lb over and A is 444.
 test "of anchors that go over together, the one whose worst is furthest over is named" {
   hold_down = level_named("Hold-Down")
-  expect ending(hold_down, let_out(hold_down, "A–1", 46)).starts_with(
+  expect ending(hold_down, recut_one(hold_down, "A–1", 46)).starts_with(
     "Anchor A was overloaded | It took 774 lb, and holds 330 lb. She stood at anchor A. "
       + "At worst it would take 890 lb, "
   )
@@ -192,7 +187,7 @@ test "of anchors that go over together, the one whose worst is furthest over is 
 // D would go on to take 292 lb, and also holds 260, but C goes first.
 test "an anchor that still holds isn't named, though its worst is further over" {
   sky_bridge = level_named("Sky Bridge")
-  expect ending(sky_bridge, let_out(sky_bridge, "D–2", 32)).starts_with(
+  expect ending(sky_bridge, recut_one(sky_bridge, "D–2", 32)).starts_with(
     "Anchor C was overloaded | It took 261 lb, and holds 260 lb. "
       + "She stood 10 ft along the rope from knot 1 to knot 2. At worst it would take 270 lb, "
   )

@@ -1,6 +1,4 @@
-import ./fixtures { cut_list }
-
-const high = Point.anchor(2)
+import ./fixtures { cut_list, high }
 
 // A line of 80 ft, with a rope of 25 ft tied 30 ft along it.
 fn lifted_line(supply: Size = 120) -> Rig {

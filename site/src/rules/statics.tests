@@ -1,15 +1,39 @@
 // Checks a settled web against README.md's figures, without the solver's help.
+import ./crossing
 import ./level { Level }
 import ./rig { Point, Rig }
 import ./vector { Vector, xy }
 import ./web { Span, Stance, Web }
 
+// Checks every web that the page can show of a rig: each step, between steps, and after a fall.
+pub fn expect_balance_throughout(level: Level, plan: Rig) {
+  expect_balance(level, plan, web.hang(level, plan), none)
+  walk = crossing.attempt(level, plan) else return
+  expect walk.steps.first()?.web.walker == level.anchors[0].position
+  expect walk.steps.last()?.web.walker == level.anchors[1].position
+  for step in walk.steps {
+    expect_balance(level, plan, step.web, step.spot.stance(plan))
+  }
+
+  for i in 1..=walk.verdict.last {
+    stance = walk.steps[i].spot.stance(plan, short_by: [0.06, 0.5, 0.94][i % 3])
+    in_stride = web.hang(level, plan, stance: stance, near: walk.steps[i - 1].web)
+    expect_balance(level, plan, in_stride, stance)
+  }
+
+  if walk.verdict.outcome is :overloaded(torn) {
+    stance = walk.last_step().spot.stance(plan)
+    wreck = web.hang(level, plan, stance: stance, near: walk.last_step().web, torn: torn)
+    expect_balance(level, plan, wreck, stance, torn: torn)
+  }
+}
+
 // `stance` is where she stands, and `torn` is an anchor that hangs like a knot.
-pub fn expect_balance(level: Level, plan: Rig, web: Web, stance: Stance?, torn: Size? = none) {
+fn expect_balance(level: Level, plan: Rig, web: Web, stance: Stance?, torn: Size? = none) {
   wind = xy(0.025 * F64(level.wind_mph * level.wind_mph.abs()), 0.0)
   var forces = rope_forces(plan, web, stance)
   if stance is some(trodden) {
-    place = point_under(plan, trodden)
+    place = point_underfoot(plan, trodden)
     if place is some(point) { expect web.points.get(point) == web.walker }
     is_on_rock = place is some(:anchor(index)) and torn != Size(index)
     if not is_on_rock {
@@ -35,7 +59,7 @@ pub fn expect_balance(level: Level, plan: Rig, web: Web, stance: Stance?, torn: 
   expect (forces.get(none) else Vector {}).length() < 0.01
 }
 
-fn point_under(plan: Rig, stance: Stance) -> Point? {
+fn point_underfoot(plan: Rig, stance: Stance) -> Point? {
   rope = plan.ropes[stance.rope]
   if stance.feet == 0.0 {
     rope.from
@@ -50,7 +74,9 @@ fn point_under(plan: Rig, stance: Stance) -> Point? {
 fn rope_forces(plan: Rig, web: Web, stance: Stance?) -> Map<Point?, Vector> {
   var pieces = List<(Int, Point?, Point?, F64)>()
   for index, rope in plan.ropes {
-    if stance is some(trodden) and trodden.rope == index and point_under(plan, trodden) is none {
+    if stance is some(trodden)
+        and trodden.rope == index
+        and point_underfoot(plan, trodden) is none {
       pieces.push((index, rope.from, none, trodden.feet))
       pieces.push((index, none, rope.to, F64(rope.feet) - trodden.feet))
     } else {

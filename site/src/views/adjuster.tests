@@ -1,7 +1,7 @@
 import test_tabs { BrowserTab, css }
 import ../player { choose_level, cross, dock, drag, open_with_line, ropes, supply }
+import ../rules/fixtures { hanging }
 import ../rules/levels
-import ../rules/web
 
 with test_tabs
 
@@ -67,7 +67,7 @@ test "however its ropes were tied, a knot that's picked either slides or says wh
     :reversed => plan.tie(:at(rope.to), :at(rope.from), rope.feet)
   }
 
-  knot = web.hang(needle, plan).points.get(:knot(1)) else panic("C still holds it")
+  knot = hanging(needle, plan, 1)
   tab = player.open_still(needle, plan)
   drag(tab, (knot.x, knot.y), (knot.x, knot.y))
   before = ropes(tab)

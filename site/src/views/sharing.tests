@@ -1,7 +1,7 @@
 import test_tabs { BrowserTab, css, open_tab, wait }
 import ../player { anchors, cross, dock, ropes, supply }
 import ../rules/custom { Role, Saved, Shared }
-import ../rules/link { won_on_81 }
+import ../rules/fixtures { largest, won_on_75, won_on_81, won_on_a_knot }
 import ../setter { awards, choose_mine, listed, open_won, set, starred_at, title }
 import ../shelf { file_of }
 
@@ -92,8 +92,8 @@ test "a link that's refused says why, and what's saved stays as it was" {
     (link.write(thrifty), "Its rig doesn't get her across on the star's length."),
     (link.write(ample), "The supply has to be 50 to 400 ft."),
     (link.write(Shared { ..won_on_81(), name: "   " }), "A name has to have 1 to 30 characters."),
-    (link.write(link.won_on_75()), needs_76),
-    (link.write(link.won_on_a_knot()), needs_anchor),
+    (link.write(won_on_75()), needs_76),
+    (link.write(won_on_a_knot()), needs_anchor),
   ] {
     tab.visit("/#{text}")
     expect tab.is_visible("That link was refused. {reason}") and ropes(tab) == ["A–B 77 ft slack"]
@@ -105,7 +105,7 @@ test "a link that's refused says why, and what's saved stays as it was" {
 
 test "the largest crossing goes through a link" {
   set_time_limit(120s)
-  address = "/#{link.write(link.largest())}"
+  address = "/#{link.write(largest())}"
   tab = open_as_friend(address)
   for button in ["Hint", "Show me a rig that works"] { tab.click(button) }
   expect ropes(tab).size == 70 and anchors(tab).size == 8
@@ -181,7 +181,7 @@ test "a win on a knot earns a star and a link only while there's a third anchor"
 
 test "a friend's copy that has lost its star keeps their best, and never promises a link" {
   set_time_limit(120s)
-  Shared { name, layout, ropes: cut, .. } = link.won_on_a_knot()
+  Shared { name, layout, ropes: cut, .. } = won_on_a_knot()
   tab = shelf.open_saved(Saved { name, layout, ropes: cut, star_ropes: cut, role: :friend(81) })
   expect awards(tab) == ["Your best is 81 ft"]
   cross(tab)
@@ -195,8 +195,8 @@ test "a friend's copy that has lost its star keeps their best, and never promise
 test "a saved crossing that a friend couldn't rig keeps its rig, and loses its star" {
   set_time_limit(120s)
   (won, cut, reason) = each(
-    (link.won_on_75(), "A–B 75 ft", needs_76),
-    (link.won_on_a_knot(), "A–1 40 ft B–1 40 ft", needs_anchor),
+    (won_on_75(), "A–B 75 ft", needs_76),
+    (won_on_a_knot(), "A–1 40 ft B–1 40 ft", needs_anchor),
   )
   role = each(Role.setter, :friend(none))
   tab = shelf.open_saved(Saved {
