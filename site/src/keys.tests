@@ -45,11 +45,8 @@ test "a web can be tied without dragging" {
   choose_level(tab, 3)
   tab.click("Tie without dragging")
   tab.click("Tie")
-  tab.type("From", "anchor C")
-  tab.type("To", "40 ft along A–B")
-  tab.click("Tie")
-  expect tab.texts(css("#ropes b, #ropes .stepper"))
-    == ["A–1", "40 ft", "1–B", "40 ft", "C–1", "29 ft"]
+  player.tie_by_form(tab, "anchor C", "40 ft along A–B")
+  expect player.lengths(tab) == "A–1 40 ft 1–B 40 ft C–1 29 ft"
   expect tab.is_disabled("Tie")
 }
 

@@ -19,6 +19,19 @@ pub fn drag(tab: BrowserTab, from: (F64, F64), to: (F64, F64)) {
   tab.pointer_up()
 }
 
+pub fn click_at(tab: BrowserTab, at: (F64, F64)) {
+  point(tab, at)
+  tab.pointer_down()
+  tab.pointer_up()
+}
+
+// "Tie without dragging" has to be open.
+pub fn tie_by_form(tab: BrowserTab, from: Str, to: Str) {
+  tab.type("From", from)
+  tab.type("To", to)
+  tab.click("Tie")
+}
+
 pub fn color_at(tab: BrowserTab, x: F64, y: F64) -> TestColor {
   tab.color_at(canvas(), pixels(tab, x), pixels(tab, y))
 }
@@ -31,6 +44,12 @@ pub fn ropes(tab: BrowserTab) -> List<Text> { tab.texts(css("#ropes tbody tr:has
 pub fn anchors(tab: BrowserTab) -> List<Text> { tab.texts(css("#anchors tbody tr")) }
 pub fn worsts(tab: BrowserTab) -> List<Text> { tab.texts(css("#anchors td:nth-child(3)")) }
 pub fn red_worsts(tab: BrowserTab) -> List<Text> { tab.texts(css("#anchors button .danger")) }
+
+// Each rope's name and length, without its pull.
+pub fn lengths(tab: BrowserTab) -> Text { tab.texts(css("#ropes b, #ropes .stepper")).join(" ") }
+
+// What's said below the picture of the rope or knot that's picked.
+pub fn picked(tab: BrowserTab) -> List<Text> { tab.texts(css(".adjuster small, .adjuster b")) }
 
 // The button for an anchor's worst, counting A as 1.
 pub fn worst(number: Int) -> Text { css("#anchors tr:nth-child({number}) button") }

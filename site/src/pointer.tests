@@ -1,7 +1,7 @@
 import math
 import test_tabs { BrowserTab, css, open_tab, wait }
 import ./draw/flags
-import ./player { anchor_a, anchor_b, canvas, color_at, pixels, point }
+import ./player { anchor_a, anchor_b, canvas, click_at, color_at, picked, pixels, point }
 import ./rules/crossing
 import ./rules/fixtures { hanging, recut_one }
 import ./rules/level { Level }
@@ -54,7 +54,7 @@ test "touching the picture doesn't disturb a walk" {
   tab = player.open_with_line(82)
   tab.click("Send her across")
   wait(1s)
-  player.drag(tab, anchor_a, anchor_a)
+  click_at(tab, anchor_a)
   expect tab.is_visible("Stop")
 }
 
@@ -138,14 +138,6 @@ test "rock is painted where it's dropped, and Escape leaves it where it was" {
   expect shows_rock(tab, 27.0, 35.0) and shows_rock(tab, 70.0, 35.0)
 }
 
-fn picked(tab: BrowserTab) -> List<Text> { tab.texts(css(".adjuster small, .adjuster b")) }
-
-fn click(tab: BrowserTab, at: Vector) {
-  point(tab, (at.x, at.y))
-  tab.pointer_down()
-  tab.pointer_up()
-}
-
 // The feet in one of the pixels that knots are measured in.
 fn pen_pixel(tab: BrowserTab) -> F64 { (1.0 / pixels(tab, 1.0)).clamp(0.11, 0.22) }
 
@@ -171,20 +163,20 @@ test "a knot that's drawn beside a flag is picked and tied to there" {
   tab = player.open_still(night_web, plan)
   tab.resize(1280, 800)
   wait(1s)
-  above = xy(0.0, -4.0 / pixels(tab, 1.0))
-  click(tab, drawn_middle(tab, night_web, hanging(night_web, plan, 2)) + above)
+  knot = drawn_middle(tab, night_web, hanging(night_web, plan, 2))
+  click_at(tab, (knot.x, knot.y - 4.0 / pixels(tab, 1.0)))
   expect picked(tab).first() == "Slide knot 2"
 
   tab.press("escape")
   tab.resize(1920, 1080)
   wait(1s)
   middle = drawn_middle(tab, night_web, hanging(night_web, plan, 2))
-  click(tab, middle)
+  spot = (middle.x, middle.y)
+  click_at(tab, spot)
   expect picked(tab).first() == "Slide knot 2"
 
   tab.click("Remove 2–B")
   b = (102.0, 40.0)
-  spot = (middle.x, middle.y)
   for (from, to, name) in [(b, spot, "B–2"), (spot, b, "2–B")] {
     wait(1s)
     player.drag(tab, from, to)
@@ -207,7 +199,7 @@ test "every knot is picked right out to its rim, in a window of any size" {
   for eighth in 0..8 {
     angle = F64(eighth) * math.tau / 8.0
     for index, middle in middles {
-      click(tab, middle + xy(angle.cos(), angle.sin()) * rim)
+      click_at(tab, (middle.x + angle.cos() * rim, middle.y + angle.sin() * rim))
       expect picked(tab).first() == "Slide knot {index + 1}"
     }
   }

@@ -61,7 +61,7 @@ test "every kind of change is saved whole, down to an empty rig" {
   first = open_sample(3)
   second = open_tab("/")
   second.set_frame_rate(4)
-  player.drag(first, (58.7, 34.0), (58.7, 34.0))
+  player.click_at(first, (58.7, 34.0))
   for change in [
     "Slide 1 ft toward A",
     "Lengthen C–1",

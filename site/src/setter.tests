@@ -1,6 +1,8 @@
 // What a player does with crossings of their own.
+import json
 import test_tabs { BrowserTab, css }
 import ./player
+import ./rules/custom { Saved }
 
 // Opens the page, and adds a crossing.
 pub fn open_new() -> BrowserTab {
@@ -64,16 +66,27 @@ pub fn place(tab: BrowserTab, name: Str) -> Text {
   "({tab.value("{name} across")}, {tab.value("{name} down")})"
 }
 
-// Switches to rigging, and reads each rope's name and length.
-pub fn cut_list(tab: BrowserTab) -> Text {
-  tab.click("Rig")
-  tab.texts(css("#ropes b, #ropes .stepper")).join(" ")
-}
-
 // A new crossing that has been won on 81 ft.
 pub fn open_won() -> BrowserTab {
   tab = open_new()
   tie_line(tab, 81)
   player.cross(tab)
+  tab
+}
+
+// Where the crossing that's open is saved.
+pub fn file_of(tab: BrowserTab) -> Text {
+  progress = tab.stored(:local, "progress") else panic("a crossing has been opened")
+  "crossings/{json.parse(progress).at("open").text()}"
+}
+
+// Opens the page on a crossing that's saved like this.
+pub fn open_saved(saved: Saved) -> BrowserTab {
+  tab = test_tabs.open_blank_tab()
+  tab.store(:local, "progress", `{"open":"kept"}`)
+  tab.visit("/")
+  tab.store_file("crossings/kept", "\{\"order\":1,\"crossing\":{json.encode(saved)}}".bytes)
+  tab.reload()
+  tab.set_frame_rate(4)
   tab
 }

@@ -1,25 +1,8 @@
-import test_tabs { BrowserTab, css, open_blank_tab, open_tab, wait }
+import test_tabs { css, open_blank_tab, open_tab, wait }
 import ./player { anchors, choose_level, cross, dock, ropes, supply }
-import ./setter { awards, choose_mine, listed, open_new, starred_at, tie_line, title }
+import ./setter { awards, choose_mine, file_of, listed, open_new, starred_at, tie_line, title }
 
 with test_tabs
-
-// Where the crossing that's open is saved.
-pub fn file_of(tab: BrowserTab) -> Text {
-  progress = tab.stored(:local, "progress") else panic("a crossing has been opened")
-  "crossings/{json.parse(progress).at("open").text()}"
-}
-
-// Opens the page on a crossing that's saved like this.
-pub fn open_saved(crossing: Saved) -> BrowserTab {
-  tab = open_blank_tab()
-  tab.store(:local, "progress", `{"open":"kept"}`)
-  tab.visit("/")
-  tab.store_file("crossings/kept", json.encode(Record { order: 1, crossing }).bytes)
-  tab.reload()
-  tab.set_frame_rate(4)
-  tab
-}
 
 test "a new crossing has no star until she's sent, and then the least rope sets it" {
   set_time_limit(120s)

@@ -1,38 +1,38 @@
-import test_tabs { BrowserTab, css }
-import ../player { choose_level, cross, dock, drag, open_with_line, ropes, supply }
+import test_tabs
+import ../player {
+  choose_level, click_at, cross, dock, drag, open_with_line, picked, ropes, supply,
+}
 import ../rules/fixtures { hanging }
 import ../rules/levels
 
 with test_tabs
 
-fn selected(tab: BrowserTab) -> List<Text> { tab.texts(css(".adjuster small, .adjuster b")) }
-
 test "a new rope is selected, and the advice follows its length" {
   tab = open_with_line(76)
   expect dock(tab) == ["The pale band is her reach, and it covers 0 of 1 flag. Keep adjusting."]
   tab.click("Lengthen by 5 ft")
-  expect selected(tab) == ["Rope A–B", "81 ft"]
+  expect picked(tab) == ["Rope A–B", "81 ft"]
   expect dock(tab)[0].starts_with("Her reach covers every flag.")
   tab.click("Remove this rope")
-  expect selected(tab) == [] and ropes(tab) == []
+  expect picked(tab) == [] and ropes(tab) == []
 }
 
 test "a rope is knotted to another in midair, and the knot slides" {
   tab = open_with_line(76)
   choose_level(tab, 2)
-  expect selected(tab) == []
+  expect picked(tab) == []
 
   // C is 17 ft left of the new knot and 20 ft above it, which is 26.2 ft away.
   drag(tab, (24.0, 33.0), (98.0, 33.0))
   drag(tab, (11.0, 13.0), (28.0, 33.5))
-  expect selected(tab) == ["Rope C–1", "27 ft"]
-  drag(tab, (28.0, 33.0), (28.0, 33.0))
-  expect selected(tab) == ["Slide knot 1", "4 | 70 ft"]
+  expect picked(tab) == ["Rope C–1", "27 ft"]
+  click_at(tab, (28.0, 33.0))
+  expect picked(tab) == ["Slide knot 1", "4 | 70 ft"]
   tab.click("Slide 1 ft toward A")
-  expect selected(tab) == ["Slide knot 1", "3 | 71 ft"]
+  expect picked(tab) == ["Slide knot 1", "3 | 71 ft"]
   expect supply(tab) == "101 ft cut + 19 ft left = 120 ft supply"
 
-  drag(tab, (60.0, 33.0), (60.0, 33.0))
+  click_at(tab, (60.0, 33.0))
   for _ in 0..3 {
     tab.click("Lengthen by 1 ft")
     tab.click("Shorten C–1")
@@ -47,9 +47,9 @@ test "a knot can still be picked after one side of its rope is replaced" {
   knot = (58.7, 34.0)
   tab.click("Remove 1–B")
   drag(tab, (100.0, 38.0), knot)
-  expect selected(tab) == ["Rope B–1", "42 ft"]
-  drag(tab, knot, knot)
-  expect selected(tab) == ["Only ends meet at knot 1", "Adjust its ropes to move it"]
+  expect picked(tab) == ["Rope B–1", "42 ft"]
+  click_at(tab, knot)
+  expect picked(tab) == ["Only ends meet at knot 1", "Adjust its ropes to move it"]
 }
 
 type Mending = left_off | retied | reversed
@@ -69,9 +69,9 @@ test "however its ropes were tied, a knot that's picked either slides or says wh
 
   knot = hanging(needle, plan, 1)
   tab = player.open_still(needle, plan)
-  drag(tab, (knot.x, knot.y), (knot.x, knot.y))
+  click_at(tab, (knot.x, knot.y))
   before = ropes(tab)
   tab.press("-")
-  expect selected(tab).first()
+  expect picked(tab).first()
     == if ropes(tab) == before { "Only ends meet at knot 1" } else { "Slide knot 1" }
 }

@@ -42,7 +42,7 @@ test "so does one on a knotted web, whose worst can then be pressed" {
   set_time_limit(120s)
   tab = player.open_sample(6)
   for _ in 0..2 { tab.click("Shorten C–1") }
-  drag(tab, (60.0, 29.0), (60.0, 29.0))
+  player.click_at(tab, (60.0, 29.0))
   cross_in_place(tab)
   expect dock(tab)[1].ends_with("288 lb, 16 ft along the rope from knot 1 to knot 2.")
   tab.click(player.worst(3))

@@ -1,9 +1,8 @@
 import test_tabs { BrowserTab, css, wait }
-import ../player { anchors, choose_level, cross, dock, ropes, supply }
+import ../player { anchors, choose_level, cross, dock, lengths, ropes, supply }
 import ../setter {
-  add, awards, choose_mine, cut_list, open_new, open_won, place, set, starred_at, tie_line, title,
+  add, awards, choose_mine, file_of, open_new, open_won, place, set, starred_at, tie_line, title,
 }
-import ../shelf { file_of }
 
 with test_tabs
 
@@ -27,7 +26,8 @@ test "an edit withdraws the star and Undo brings it back, while a new name chang
   set(tab, "B across", "104")
   cross(tab)
   expect dock(tab)[1].starts_with("It took 306 lb, and holds 300 lb. She stood 15 ft along")
-  expect cut_list(tab) == "A–B 83 ft"
+  tab.click("Rig")
+  expect lengths(tab) == "A–B 83 ft"
   choose_level(tab, 1)
   expect ropes(tab) == [] and awards(tab) == ["81 ft or less", "Hint"]
 }
@@ -81,9 +81,7 @@ test "removing a horn takes its rope and moves D up a letter, and one Undo bring
   tie_line(tab, 92)
   tab.click("Tie without dragging")
   for (from, to) in [("anchor C", "46 ft along A–B"), ("anchor D", "knot 1")] {
-    tab.type("From", from)
-    tab.type("To", to)
-    tab.click("Tie")
+    player.tie_by_form(tab, from, to)
     setter.adjust_to(tab, if from == "anchor C" { 24 } else { 26 })
   }
 
@@ -91,11 +89,13 @@ test "removing a horn takes its rope and moves D up a letter, and one Undo bring
   expect awards(tab) == starred_at(142)
   for button in ["Edit", "Remove Horn 2"] { tab.click(button) }
   expect place(tab, "C") == "(75, 10)" and tab.value("C holds") == "250" and awards(tab) == []
-  expect cut_list(tab) == "A–1 46 ft 1–B 46 ft C–1 26 ft"
+  tab.click("Rig")
+  expect lengths(tab) == "A–1 46 ft 1–B 46 ft C–1 26 ft"
   expect supply(tab) == "118 ft cut + 42 ft left = 160 ft supply"
   tab.click("Undo")
   for _ in 0..2 {
-    expect cut_list(tab) == "A–1 46 ft 1–B 46 ft C–1 24 ft D–1 26 ft"
+    tab.click("Rig")
+    expect lengths(tab) == "A–1 46 ft 1–B 46 ft C–1 24 ft D–1 26 ft"
     tab.click("Edit")
     expect place(tab, "Horn 2") == "(45, 10)" and awards(tab) == starred_at(142)
     tab.reload()
@@ -204,7 +204,8 @@ test "it takes back a new flag or name too, but only the typing in a field that'
   expect title(tab) == "My crossing 1" and tab.value("Name") == "My crossing 1"
   tab.type("A holds", "400")
   tab.press("ctrl+z")
-  expect cut_list(tab) == "A–B 81 ft" and awards(tab) == starred_at(81)
+  tab.click("Rig")
+  expect lengths(tab) == "A–B 81 ft" and awards(tab) == starred_at(81)
 }
 
 // A field of each kind that the editor has, with an entry for it. "Down" adds a flag.

@@ -1,9 +1,10 @@
 import test_tabs { BrowserTab, css, open_tab, wait }
-import ../player { anchors, cross, dock, ropes, supply }
+import ../player { anchors, cross, dock, lengths, ropes, supply }
 import ../rules/custom { Role, Saved, Shared }
 import ../rules/fixtures { largest, won_on_75, won_on_81, won_on_a_knot }
-import ../setter { awards, choose_mine, listed, open_won, set, starred_at, title }
-import ../shelf { file_of }
+import ../setter {
+  awards, choose_mine, file_of, listed, open_saved, open_won, set, starred_at, title,
+}
 
 with test_tabs
 
@@ -161,16 +162,14 @@ test "a win on a knot earns a star and a link only while there's a third anchor"
   player.drag(tab, (60.0, 10.0), (60.0, 31.0))
   tab.click("Remove 1–B")
   tab.click("Tie without dragging")
-  tab.type("From", "anchor B")
-  tab.type("To", "knot 1")
-  tab.click("Tie")
+  player.tie_by_form(tab, "anchor B", "knot 1")
   setter.adjust_to(tab, 40)
   for button in ["Remove C–1", "Lengthen A–1", "Lengthen A–1"] { tab.click(button) }
   cross(tab)
   expect awards(tab) == starred_at(80)
 
-  for button in ["Edit", "Remove Horn 1"] { tab.click(button) }
-  expect setter.cut_list(tab) == "A–1 40 ft B–1 40 ft"
+  for button in ["Edit", "Remove Horn 1", "Rig"] { tab.click(button) }
+  expect lengths(tab) == "A–1 40 ft B–1 40 ft"
   cross(tab)
   no_star = "Every anchor held, on 80 ft of rope. That earns no star."
   expect dock(tab) == ["She's across!", "{no_star} {needs_anchor}"] and awards(tab) == []
@@ -182,7 +181,7 @@ test "a win on a knot earns a star and a link only while there's a third anchor"
 test "a friend's copy that has lost its star keeps their best, and never promises a link" {
   set_time_limit(120s)
   Shared { name, layout, ropes: cut, .. } = won_on_a_knot()
-  tab = shelf.open_saved(Saved { name, layout, ropes: cut, star_ropes: cut, role: :friend(81) })
+  tab = open_saved(Saved { name, layout, ropes: cut, star_ropes: cut, role: :friend(81) })
   expect awards(tab) == ["Your best is 81 ft"]
   cross(tab)
   expect dock(tab)[1] == "Every anchor held, on 80 ft of rope."
@@ -199,7 +198,7 @@ test "a saved crossing that a friend couldn't rig keeps its rig, and loses its s
     (won_on_a_knot(), "A–1 40 ft B–1 40 ft", needs_anchor),
   )
   role = each(Role.setter, :friend(none))
-  tab = shelf.open_saved(Saved {
+  tab = open_saved(Saved {
     name: won.name,
     layout: won.layout,
     ropes: won.ropes,
@@ -208,7 +207,7 @@ test "a saved crossing that a friend couldn't rig keeps its rig, and loses its s
   })
 
   expect title(tab) == "Mine" and awards(tab) == []
-  expect tab.texts(css("#ropes b, #ropes .stepper")).join(" ") == cut
+  expect lengths(tab) == cut
   expect copied_link(tab) is none and tab.is_visible(reason)
   if role != :setter {
     expect tab.texts(css(".briefing > p"))[0] == "This one came from a link."

@@ -1,14 +1,8 @@
-import test_tabs { BrowserTab, css, open_tab }
-import ../player { choose_level }
+import test_tabs { css, open_tab }
+import ../player { choose_level, lengths, tie_by_form }
 import ../rules/levels
 
 with test_tabs
-
-fn tie_by_form(tab: BrowserTab, from: Str, to: Str) {
-  tab.type("From", from)
-  tab.type("To", to)
-  tab.click("Tie")
-}
 
 // The line leaves 46 ft of rope, and its middle is 54 ft from C.
 test "Rotten Ledge's hint can be followed without dragging" {
@@ -17,8 +11,7 @@ test "Rotten Ledge's hint can be followed without dragging" {
   tab.click("Tie without dragging")
   tie_by_form(tab, "anchor A", "anchor B")
   tie_by_form(tab, "anchor C", "4 ft along A–B")
-  expect tab.texts(css("#ropes b, #ropes .stepper"))
-    == ["A–1", "4 ft", "1–B", "70 ft", "C–1", "27 ft"]
+  expect lengths(tab) == "A–1 4 ft 1–B 70 ft C–1 27 ft"
 }
 
 test "the form offers every place that a drag can take hold of, wherever she stands" {
