@@ -58,7 +58,7 @@ test "touching the picture doesn't disturb a walk" {
   expect tab.is_visible("Stop")
 }
 
-test "nor does a press that began before the walk" {
+test "a press that began before a walk doesn't disturb it" {
   tab = player.open_with_line(78)
   point(tab, anchor_a)
   tab.pointer_down()
@@ -205,7 +205,7 @@ test "every knot is picked right out to its rim, in a window of any size" {
   }
 }
 
-test "so is a knot that has fallen with its anchor, even if it's back before the press ends" {
+test "a fallen knot is picked where it's drawn, even if it's back before the press ends" {
   set_time_limit(120s)
   sky_bridge = levels.all[5]
   tab = player.open_sample(6)

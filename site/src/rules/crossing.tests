@@ -98,14 +98,14 @@ test "rock is harmless within 8 ft of A or B, and not beside any other anchor" {
   expect hits_rock(level, xy(30.0, -19.0))
 }
 
-test "rock stops her" {
+test "rock at her feet stops her" {
   shelf = Rock { outline: [xy(-5.0, 12.5), xy(5.0, 12.5), xy(0.0, 30.0)] }
   expect ending(Level { ..gap(), rocks: [shelf] }, line(100))
     == "She ran into the rock | She stood 13 ft along the rope from anchor A to anchor B. "
       + "Every anchor held."
 }
 
-test "so does rock at the height of her shoulders" {
+test "rock at the height of her shoulders stops her" {
   roof = Rock { outline: [xy(25.0, 37.0), xy(35.0, 37.0), xy(30.0, 20.0)] }
   expect ending(Level { ..gap(), rocks: [roof] }, line(100)).starts_with("She ran into the rock")
 }

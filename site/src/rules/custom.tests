@@ -51,7 +51,7 @@ test "a new name, a refused edit or one that changes nothing leaves the star" {
   expect custom.best() == 81
 }
 
-test "an earlier step takes a later win only if it has the same layout" {
+test "a step that Undo brings back takes a later win only if it has the same layout" {
   var same = crossed_on([83]), windier = crossed_on([])
   windier.apply(:wind(9))
   same.keep_wins_of(crossed_on([81]))
@@ -117,7 +117,7 @@ test "a win that earns no star leaves an earlier one, in the save too" {
   expect custom.saved().restore() == custom
 }
 
-test "of two snags, the supply is given" {
+test "if both the supply and a knot would stop a friend, the supply is the reason given" {
   plan = fixtures.tight.level().rig_of([rope(start, :knot(1), 40), rope(:knot(1), finish, 35)])
   expect snag_in(fixtures.tight, plan) == Snag.short_supply(76)
 }

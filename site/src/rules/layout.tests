@@ -27,7 +27,7 @@ fn expect_range(low: Int, high: Int, reason: Flaw, set: fn(edit Layout, Int)) {
   }
 }
 
-test "every number has the ticket's range" {
+test "every number in a layout is accepted at the ends of its range, and refused beyond them" {
   expect_range(50, 400, :supply, (it, feet) => it.supply = feet)
   expect_range(-50, 50, :wind, (it, mph) => it.wind_mph = mph)
   for index in 0..4 {

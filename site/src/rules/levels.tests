@@ -105,7 +105,7 @@ test "a rig that's slow to settle still comes to rest" {
   expect_balance_throughout(gale(), plan)
 }
 
-test "so does one with every rope hauled in to a foot" {
+test "a rig with every rope hauled in to a foot comes to rest" {
   level = all[each(0..all.size)]
   plan = recut(level, List.filled(level.sample_rig.size, 1))
   expect_balance_throughout(level, plan)

@@ -21,7 +21,7 @@ test "the friend plays the setter's level, with an empty rig and no best" {
   expect got.level().par == 142 and got.plan.left == 160 and got.best() is none
 }
 
-test "a friend can't edit it, and their wins set only their best" {
+test "a friend can't edit a crossing from a link, and their wins set only their best" {
   link = write(crossed_on([83]).shared() else panic("it has a star"))
   var got = open(link)
   expect got.rename("Ours") fails Flaw.locked
@@ -46,7 +46,7 @@ fn expect_refused(reason: Flaw, alter: fn(edit Shared)) {
   expect open(write(shared)) fails Flaw(found) and found == reason
 }
 
-test "so is a well-formed one that breaks a limit, or can't be won on its star's length" {
+test "a well-formed link is refused if it breaks a limit, or can't be won on its star's length" {
   expect_refused(:unwon, it => it.layout.anchors[0].limit = 170)
   for feet in [80, 82, 0] { expect_refused(:unwon, it => it.star = feet) }
   expect_refused(:supply, it => it.layout.supply = 401)

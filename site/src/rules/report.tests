@@ -13,7 +13,7 @@ test "a line that dips under a flag and climbs steeply beside it passes below" {
     == "She missed 3 flags | {she_passed} below flag 1 and below flag 2 and below flag 3."
 }
 
-test "so does a knotted web" {
+test "a knotted web that dips under flags and climbs steeply beside them passes below" {
   (hold_down, night_web) = (level_named("Hold-Down"), level_named("Night Web"))
   expect ending(hold_down, recut_one(hold_down, "1–B", 56))
     == "She missed 3 flags | {she_passed} below flag 1 and below flag 2 and below flag 3."

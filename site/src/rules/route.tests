@@ -29,7 +29,7 @@ test "a rope that was drawn from the far side is walked from its other end" {
   expect places[0].point() == start and places[1].point() is none and places[70].point() == finish
 }
 
-test "a knot is one spot" {
+test "a knot is one spot on her route, though two ropes meet there" {
   var plan = line(80)
   plan.tie(:at(high), :along(0, 30), 20)
   places = spots(shortest(plan) else [])

@@ -31,14 +31,14 @@ fn cross_in_place(tab: BrowserTab) {
   expect not tab.overflows_horizontally(css(".dock, .dock p"))
 }
 
-test "the longer report shows whole with a rope picked, and moves nothing" {
+test "an overload report shows whole with a rope picked, and moves nothing" {
   tab = player.open_with_line(76)
   cross_in_place(tab)
   expect dock(tab)[1].ends_with("487 lb, 36 ft along the rope from anchor A to anchor B.")
   expect tab.is_visible("4 of 76 ft")
 }
 
-test "so does one on a knotted web, whose worst can then be pressed" {
+test "a knotted web's overload report shows whole, and its worst can then be pressed" {
   set_time_limit(120s)
   tab = player.open_sample(6)
   for _ in 0..2 { tab.click("Shorten C–1") }
@@ -50,7 +50,7 @@ test "so does one on a knotted web, whose worst can then be pressed" {
 }
 
 // A line of 89 ft across a gap of 91.1 is tight enough for loads of four figures.
-test "so does a setter's, with long figures" {
+test "an overload report with loads of four figures shows whole, and moves nothing" {
   set_time_limit(120s)
   tab = setter.open_new()
   tab.click("Edit")

@@ -191,7 +191,7 @@ test "Ctrl+Z in a field takes back the edit that was made there, and brings back
   }
 }
 
-test "it takes back a new flag or name too, but only the typing in a field that's half typed" {
+test "Ctrl+Z takes back a new flag or name, but only the typing in a field that's half typed" {
   set_time_limit(120s)
   tab = open_won()
   tab.click("Edit")
@@ -255,7 +255,7 @@ test "in every kind of field, the keys for Undo and Redo do just what the button
   }
 }
 
-test "while one is half typed, Undo's key drops the typing, and neither key changes anything else" {
+test "in a half-typed field, Undo's key only drops the typing, and Redo's does nothing" {
   set_time_limit(180s)
   tab = open_with_horn()
   earlier = state(tab)
