@@ -1,5 +1,7 @@
 import test_tabs { css, open_tab }
-import ./player { anchor_a, anchor_b, choose_level, open_with_line, point, ropes, supply }
+import ./player {
+  anchor_a, anchor_b, choose_level, click_at, lengths, open_with_line, picked, point, ropes, supply,
+}
 
 with test_tabs
 
@@ -46,7 +48,7 @@ test "a web can be tied without dragging" {
   tab.click("Tie without dragging")
   tab.click("Tie")
   player.tie_by_form(tab, "anchor C", "40 ft along A–B")
-  expect player.lengths(tab) == "A–1 40 ft 1–B 40 ft C–1 29 ft"
+  expect lengths(tab) == "A–1 40 ft 1–B 40 ft C–1 29 ft"
   expect tab.is_disabled("Tie")
 }
 
@@ -87,4 +89,25 @@ test "no shortcut that's held down takes back what it has just done" {
     for key in reverse held { tab.key_up(key) }
     expect states[0] == states[1] or states[0] != states[2]
   }
+}
+
+test "Delete and Backspace remove a picked rope but not a picked knot, which + slides" {
+  set_time_limit(120s)
+  tab = player.open_sample(3)
+  click_at(tab, (58.7, 34.0))
+  for key in ["delete", "backspace"] {
+    tab.press(key)
+    expect lengths(tab) == "A–1 44 ft 1–B 49 ft C–1 25 ft"
+    expect picked(tab) == ["Slide knot 1", "44 | 49 ft"]
+  }
+
+  tab.key_down("+")
+  tab.key_up("+")
+  expect picked(tab) == ["Slide knot 1", "45 | 48 ft"]
+  click_at(tab, (59.4, 21.0))
+  expect picked(tab) == ["Rope C–1", "25 ft"]
+  tab.press("backspace")
+  expect lengths(tab) == "A–B 93 ft" and supply(tab) == "93 ft cut + 42 ft left = 135 ft supply"
+  tab.press("ctrl+z")
+  expect lengths(tab) == "A–1 45 ft 1–B 48 ft C–1 25 ft" and picked(tab) == []
 }

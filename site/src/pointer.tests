@@ -116,6 +116,30 @@ test "while editing, a drag moves a place by whole feet, as one step, and ties n
   expect place(tab, "A") == "(22, 31)" and shows_ropes(tab, "0 ropes")
 }
 
+test "while editing, a click moves and picks nothing, and a drag moves nothing as she walks" {
+  set_time_limit(120s)
+  tab = setter.open_won()
+  tab.click("Edit")
+  advice =
+    "Drag A, B, a rock's tip or a flag, or type its place in feet. Switch to Rig to tie ropes."
+  flag = (60.0, 43.0)
+  rope = (40.0, 40.3)
+  for spot in [flag, rope] {
+    click_at(tab, spot)
+    expect player.dock(tab) == [advice] and picked(tab) == []
+    expect place(tab, "Flag 1") == "(60, 43)" and setter.awards(tab) == setter.starred_at(81)
+  }
+
+  tab.click("Send her across")
+  player.drag(tab, flag, (50.0, 50.0))
+  expect tab.is_visible("Stop") and tab.count(css(".toast")) == 0
+  expect test_tabs.becomes_true(20s, () => tab.is_visible("She's across!"))
+  expect place(tab, "Flag 1") == "(60, 43)"
+  tab.click("Rig")
+  click_at(tab, rope)
+  expect picked(tab) == ["Rope A–B", "81 ft"]
+}
+
 // The sky is bright that near the horizon, and rock is dark.
 fn shows_rock(tab: BrowserTab, x: F64, y: F64) -> Bool {
   wait(1s)

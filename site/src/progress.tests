@@ -1,5 +1,6 @@
 import test_tabs { css, open_blank_tab, open_tab, wait }
 import ./player { choose_level, cross, open_sample, open_with_line, ropes, supply }
+import ./setter
 
 with test_tabs
 
@@ -87,4 +88,18 @@ test "work on another level, in another tab, leaves the walk and Undo alone" {
   _ = open_sample(2)
   wait(1s)
   expect first.is_visible("Stop") and first.is_enabled("Undo")
+}
+
+const spoiled_save = `{"open":"Gale","ropes":{`
+  + `"Gale":[{"from":{"anchor":0},"to":{"anchor":1},"feet":0}]},"best":{"First Light":81}}`
+
+test "one unreadable value resets the eight levels with no notice, and the old text is set aside" {
+  tab = open_blank_tab()
+  tab.store(:local, "progress", spoiled_save)
+  tab.visit("/")
+  tab.set_frame_rate(4)
+  expect setter.title(tab) == "First Light" and setter.awards(tab) == ["81 ft or less", "Hint"]
+  expect tab.count(css(".toast, [role=alert]:not(:empty)")) == 0
+  player.drag(tab, player.anchor_a, player.anchor_b)
+  expect tab.stored(:local, "progress.unread") == spoiled_save
 }

@@ -90,3 +90,6 @@ pub fn open_saved(saved: Saved) -> BrowserTab {
   tab.set_frame_rate(4)
   tab
 }
+
+// What the panel says of the crossing that's open.
+pub fn brief(tab: BrowserTab) -> Text { tab.texts(css(".briefing > p:not(.facts)")).join("") }

@@ -70,3 +70,14 @@ test "an overload report with loads of four figures shows whole, and moves nothi
       + "She stood 8 ft along the rope from anchor A to anchor B. "
       + "At worst it would take 1,053 lb, 39 ft along the rope from anchor A to anchor B."
 }
+
+test "the advice names the anchor that's furthest over now, and the report goes by worsts" {
+  set_time_limit(120s)
+  tab = player.open_sample(4)
+  for _ in 0..4 { tab.click("Shorten A–1") }
+  expect player.anchors(tab)
+    == ["A 774 lb 890 lb 330 lb", "B 564 lb 692 lb 330 lb", "C 694 lb 716 lb 240 lb"]
+  expect dock(tab) == ["Anchor C is over its limit. Add slack, or share its load."]
+  player.cross(tab)
+  expect dock(tab)[0] == "Anchor A was overloaded"
+}

@@ -64,6 +64,20 @@ test "a refused edit says why, and changes nothing" {
   expect tab.stored_file(file_of(tab)) == saved
 }
 
+test "a button's edit that's refused says why, keeps the star and is no step for Undo" {
+  set_time_limit(120s)
+  tab = open_won()
+  for button in ["Edit", "Remove Flag 1"] { tab.click(button) }
+  expect tab.is_visible("A crossing has to have one to six flags.")
+  expect awards(tab) == starred_at(81)
+  add(tab, "horn", 22, 27)
+  expect awards(tab) == [] and tab.is_visible("Horn 1")
+  tab.click("Anchor on Horn 1")
+  expect tab.is_visible("Anchors have to be at least 5 ft apart.")
+  tab.click("Undo")
+  expect awards(tab) == starred_at(81) and not tab.is_visible("Horn 1")
+}
+
 test "removing a horn takes its rope and moves D up a letter, and one Undo brings it all back" {
   set_time_limit(180s)
   tab = open_new()

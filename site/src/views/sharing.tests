@@ -1,9 +1,10 @@
 import test_tabs { BrowserTab, css, open_tab, wait }
 import ../player { anchors, cross, dock, lengths, ropes, supply }
 import ../rules/custom { Role, Saved, Shared }
-import ../rules/fixtures { largest, won_on_75, won_on_81, won_on_a_knot }
+import ../rules/fixtures { largest, rope, tight, won_on_75, won_on_81, won_on_a_knot }
+import ../rules/rig { Rope, finish, start }
 import ../setter {
-  awards, choose_mine, file_of, listed, open_saved, open_won, set, starred_at, title,
+  awards, brief, choose_mine, file_of, listed, open_saved, open_won, set, starred_at, title,
 }
 
 with test_tabs
@@ -209,7 +210,66 @@ test "a saved crossing that a friend couldn't rig keeps its rig, and loses its s
   expect title(tab) == "Mine" and awards(tab) == []
   expect lengths(tab) == cut
   expect copied_link(tab) is none and tab.is_visible(reason)
-  if role != :setter {
-    expect tab.texts(css(".briefing > p"))[0] == "This one came from a link."
+  if role != :setter { expect brief(tab) == "This one came from a link." }
+}
+
+// Friends already hold links in this form, so it mustn't change.
+const link_on_81 =
+  "eyJuYW1lIjoiTXkgY3Jvc3NpbmcgMSIsImxheW91dCI6eyJzdXBwbHkiOjEwMCwid2luZF9tcGgiOjgsInN0YXJ0"
+    + "Ijp7IngiOjIyLCJ5IjozMX0sImZpbmlzaCI6eyJ4Ijo5OCwieSI6MzF9LCJyb2NrcyI6W10sImFuY2hvcnMiOlt7"
+    + "InNlYXQiOiJzdGFydCIsImxpbWl0IjozMDB9LHsic2VhdCI6ImZpbmlzaCIsImxpbWl0IjozMDB9XSwiZmxhZ3Mi"
+    + "Olt7IngiOjYwLCJ5Ijo0M31dfSwic3RhciI6ODEsInJvcGVzIjpbeyJmcm9tIjp7ImFuY2hvciI6MH0sInRvIjp7"
+    + "ImFuY2hvciI6MX0sImZlZXQiOjgxfV19d2d0ace318063f1f6b7f13d7116c17e7"
+
+test "a link is written and read in the form that it has always had" {
+  set_time_limit(120s)
+  expect copied_link(open_won()) == "/#{link_on_81}"
+  tab = open_as_friend("/#{link_on_81}")
+  expect title(tab) == "My crossing 1" and awards(tab) == ["81 ft or less", "Hint"]
+  expect supply(tab) == "0 ft cut + 100 ft left = 100 ft supply"
+}
+
+test "the panel, the hint and the report tell the setter and the friend where they stand" {
+  set_time_limit(120s)
+  tab = setter.open_new()
+  expect brief(tab) == "Get her across it as it stands, and you can share it."
+  setter.tie_line(tab, 81)
+  cross(tab)
+  expect brief(tab) == "It's ready to share. Any edit but renaming will withdraw its star."
+  friend = open_as_friend(copied_link(tab) else panic("it has a star"))
+  expect brief(friend) == "This one came from a link. It can be won, star and all."
+  for (whose, mark) in [(tab, ""), (friend, "from a link")] {
+    whose.click("Hint")
+    expect whose.is_visible("The setter got her across on 1 rope, with 81 ft cut.")
+    for button in ["Let me try", "My crossings"] { whose.click(button) }
+    expect whose.texts(css(".shelf small")).join("") == mark
+    whose.press("escape")
+  }
+
+  setter.tie_line(friend, 83)
+  cross(friend)
+  expect dock(friend)[1] == "Every anchor held, on 83 ft of rope. 81 ft earns the star."
+  expect awards(friend) == ["81 ft or less", "Your best is 83 ft", "Hint"]
+}
+
+test "a link with several things wrong gives one reason: its name, a limit, its rig or a snag" {
+  set_time_limit(120s)
+  knotted: List<Rope> = [rope(start, :knot(1), 40), rope(:knot(1), finish, 35)]
+  snagged = Shared { name: "Mine", layout: tight, star: 75, ropes: knotted }
+  var weak = won_on_75()
+  for edit anchor in weak.layout.anchors { anchor.limit = 300 }
+  var ample = copy weak
+  ample.layout.supply = 401
+  tab = open_tab("/")
+  tab.set_frame_rate(4)
+  for (shared, reason) in [
+    (snagged, needs_76),
+    (weak, "Its rig doesn't get her across on the star's length."),
+    (ample, "The supply has to be 50 to 400 ft."),
+    (Shared { ..ample, name: "   " }, "A name has to have 1 to 30 characters."),
+  ] {
+    tab.visit("/#{link.write(shared)}")
+    expect tab.is_visible("That link was refused. {reason}") and tab.count(css(".toast")) == 1
+    tab.reload()
   }
 }
