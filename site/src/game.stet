@@ -7,7 +7,7 @@ import ./progress
 import ./rules/aim { Grip }
 import ./rules/custom { Custom }
 import ./rules/edits { Edit }
-import ./rules/layout { Flaw }
+import ./rules/flaw { Flaw }
 import ./rules/levels
 import ./rules/report
 import ./rules/rig { Point, Refusal, Rig, Rope }
@@ -67,7 +67,7 @@ fn change(make_change: fn(edit Rig) fails Refusal) -> ignorable Bool {
 fn change_own(make_change: fn(edit Custom) fails Flaw) {
   var changed = @own else return
   make_change(edit changed) catch flaw {
-    toasts.show(flaw.reason, kind: :warning)
+    toasts.show(flaw.reason(), kind: :warning)
     return
   }
 

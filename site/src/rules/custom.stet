@@ -1,11 +1,12 @@
 // A crossing that a player has set, with the rig that's on it and the win that sets its star.
 import json { Json }
 import unicode
-import ./crossing
 import ./edits { Edit }
-import ./layout { Flaw, Layout, Place, is_within_limits }
+import ./flaw { Flaw }
+import ./layout { Layout, first_light, is_within_limits }
 import ./level { Level }
 import ./rig { Rig, Rope }
+import ./star { check_earns_star, gets_across, is_unknotted, reaches, snag_in }
 
 // A friend got the crossing from a link. A setter's best is the star.
 pub type Role = setter | friend(best: Int?)
@@ -30,53 +31,20 @@ pub type Custom {
   // With only A and B, all that they can tie is a rope from one to the other.
   claim if @star is some(star) { @layout.anchors.size > 2 or is_unknotted(star) }
 
-spec fn is_unknotted(plan: Rig) -> Bool {
-  every rope in plan.ropes { rope.from is :anchor(_) and rope.to is :anchor(_) }
-}
-
-spec fn reaches(feet: Int, from: Place, to: Place) -> Bool {
-  feet * feet >= (to.x - from.x) * (to.x - from.x) + (to.y - from.y) * (to.y - from.y)
-}
-
 fn check_name(name: Str) {
   if not (1 <= name.char_count() <= 30) or unicode.trim(name).is_empty() { fail Flaw.name }
 }
 
-pub fn gets_across(layout: Layout, plan: Rig) -> Bool {
-  crossing.attempt(layout.level(), plan)?.verdict.outcome == :crossed
-}
-
-// Why a friend couldn't rig a crossing by hand as its setter has, so that the win earns no star.
-pub type Snag = short_supply(needed: Int) | no_third_anchor
-
-pub table Snag.reason(self) -> Text {
-  :short_supply(needed) => "It takes a supply of {needed} ft to tie A to B."
-  :no_third_anchor      => "It takes a third anchor to tie a knot."
-}
-
-fn snag_in(layout: Layout, plan: Rig) -> Snag? {
-  proved require is_within_limits(layout)
-  spec has_supply = reaches(layout.supply, layout.start, layout.finish)
-  spec has_anchors = layout.anchors.size > 2 or is_unknotted(plan)
-  claim (result is none) == (has_supply and has_anchors)
-  claim (result == Snag.no_third_anchor) == (has_supply and not has_anchors)
-  claim if result is some(:short_supply(needed)) {
-    reaches(needed, layout.start, layout.finish)
-      and not reaches(needed - 1, layout.start, layout.finish)
-  }
-
-  needed = layout.gap_feet()
-  if layout.supply < needed { return Snag.short_supply(needed) }
-  if layout.anchors.size == 2 and not plan.knots().is_empty() { return Snag.no_third_anchor }
-  none
-}
-
-pub fn Custom.snag(self) -> Snag? { snag_in(@layout, @plan) }
-
-pub fn Custom.new(name: Str) -> Custom {
+// Fails with a limit that the name or the layout breaks, if there is one.
+pub fn check_limits(name: Str, layout: Layout) {
   check_name(name)
-  plan = Rig(layout.first_light.supply)
-  Custom { name, layout: layout.first_light, plan, star: none, role: :setter }
+  layout.check()
+}
+
+// Every crossing begins like this, with nothing tied and no star.
+pub fn Custom.new(name: Str, layout: Layout = first_light, role: Role = :setter) -> Custom {
+  check_limits(name, layout)
+  Custom { name, layout, plan: Rig(layout.supply), star: none, role }
 }
 
 pub fn Custom.best(self) -> Int? {
@@ -143,22 +111,41 @@ pub fn Custom.apply(edit self, change: Edit) {
   if edited != @layout { self = Custom { ..self, layout: edited, plan, star: none } }
 }
 
+// A star is checked here whether it comes from a win, a save or a link.
+pub fn Custom.award_star(edit self, winner: Rig) {
+  require winner.supply == @layout.supply
+
+  check_earns_star(@layout, winner)
+  @star = winner
+}
+
 // She has been sent along the rig. That counts only if it gets her across, on less rope than
 // before. A setter's win doesn't count if it has a snag.
 pub fn Custom.record_crossing(edit self) {
   spec was = old self
   spec is_least = if was.star is some(star) { was.plan.used() < star.used() }
-  spec is_win = gets_across(was.layout, was.plan) and was.snag() is none
+  spec is_win = gets_across(was.layout, was.plan) and snag_in(was.layout, was.plan) is none
   spec sets_star = was.role == :setter and is_least and is_win
   claim @star == if sets_star { some(@plan) } else { old @star }
   claim @name == old @name and @layout == old @layout and @plan == old @plan
 
   if @best() is some(best) and best <= @plan.used() { return }
-  if not gets_across(@layout, @plan) { return }
   match @role {
-    :setter => if @snag() is none { @star = @plan }
-    :friend(_) => @role = :friend(@plan.used())
+    :setter => @award_star(@plan) catch _ { return }
+    :friend(_) => if gets_across(@layout, @plan) { @role = :friend(@plan.used()) }
   }
+}
+
+// What would keep a win on this rig from setting the star. A friend's win never sets it anyway.
+pub fn Custom.why_no_star(self) -> Flaw? {
+  if @role == :setter { snag_in(@layout, @plan) } else { none }
+}
+
+// Why a crossing with no star has no link. A friend is told of a snag too, since one may be what
+// cost their copy its star.
+pub fn Custom.why_no_link(self) -> Flaw {
+  if snag_in(@layout, @plan) is some(snag) { return snag }
+  if @role == :setter { :not_won_yet } else { :lost_star }
 }
 
 // A win isn't a step that Undo takes back. So a step that leaves the layout alone keeps the wins of
@@ -183,19 +170,15 @@ pub fn Custom.saved(self) -> Saved {
   Saved { name: @name, layout: @layout, ropes: @plan.ropes, star_ropes, role: @role }
 }
 
-pub fn Saved.check(self) {
-  check_name(@name)
-  @layout.check()
-}
+pub fn Saved.check(self) { check_limits(@name, @layout) }
 
 // Saved text may have been changed, so the star is kept only if its rig would still earn it.
 pub fn Saved.restore(self) -> Custom {
-  @check()
+  var custom = Custom(@name, layout: @layout, role: @role)
   bare = @layout.level()
-  winner = bare.rig_of(@star_ropes)
-  is_earned = gets_across(@layout, winner) and snag_in(@layout, winner) is none
-  star = if is_earned { some(winner) } else { none }
-  Custom { name: @name, layout: @layout, plan: bare.rig_of(@ropes), star, role: @role }
+  custom.rerig(bare.rig_of(@ropes))
+  custom.award_star(bare.rig_of(@star_ropes)) catch _ { return custom }
+  custom
 }
 
 // What a link holds: the crossing, its star's length and the rig that earned it.
@@ -224,13 +207,9 @@ pub fn Shared.accept(self) -> Custom {
     result.plan.ropes.is_empty() and result.role == :friend(none)
   }
 
-  check_name(@name)
-  @layout.check()
-  star = @layout.level().rig_of(@ropes)
-  if star.ropes != @ropes or star.used() != @star or not gets_across(@layout, star) {
-    fail Flaw.unwon
-  }
-
-  if snag_in(@layout, star) is some(snag) { fail snag }
-  Custom { name: @name, layout: @layout, plan: Rig(@layout.supply), star, role: :friend(none) }
+  var custom = Custom(@name, layout: @layout, role: :friend(none))
+  winner = @layout.level().rig_of(@ropes)
+  if winner.ropes != @ropes or winner.used() != @star { fail Flaw.unwon }
+  custom.award_star(winner)
+  custom
 }

@@ -113,11 +113,11 @@ test "a knot earns a star only with a third anchor, even one that it isn't tied 
 test "a win that earns no star leaves an earlier one, in the save too" {
   var custom = crossed_on([83])
   send(edit custom, knotted_line)
-  expect custom.snag() == Snag.no_third_anchor and custom.best() == 83
+  expect custom.why_no_star() == Flaw.no_third_anchor and custom.best() == 83
   expect custom.saved().restore() == custom
 }
 
 test "if both the supply and a knot would stop a friend, the supply is the reason given" {
   plan = fixtures.tight.level().rig_of([rope(start, :knot(1), 40), rope(:knot(1), finish, 35)])
-  expect snag_in(fixtures.tight, plan) == Snag.short_supply(76)
+  expect snag_in(fixtures.tight, plan) == Flaw.short_supply(76)
 }

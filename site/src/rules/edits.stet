@@ -1,5 +1,6 @@
 // The changes that a setter can make to a layout, and what they do to the rig that's on it.
-import ./layout { Bolt, Crag, Flaw, Layout, Place, Seat, is_within_limits }
+import ./flaw { Flaw }
+import ./layout { Bolt, Crag, Layout, Place, Seat, is_within_limits }
 import ./rig { Rig, tied_to }
 
 const new_anchor_pounds = 300

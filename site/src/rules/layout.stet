@@ -1,5 +1,6 @@
 // What a player sets in a crossing of their own, and the limits that it has to keep to.
 import json { Json }
+import ./flaw { Flaw }
 import ./level { Anchor, Level, Rock }
 import ./terrain
 import ./vector { Vector, xy }
@@ -44,26 +45,6 @@ pub const first_light = Layout {
   rocks: [],
   anchors: [Bolt { seat: :start, limit: 300 }, Bolt { seat: :finish, limit: 300 }],
   flags: [at(60, 43)],
-}
-
-// Why an edit or a link is refused.
-pub table Flaw  | reason: Str {
-  locked        | "A crossing from a link can't be edited."
-  name          | "A name has to have 1 to 30 characters."
-  supply        | "The supply has to be 50 to 400 ft."
-  below_cut     | "The supply can't be less than what's cut. Shorten or remove a rope first."
-  wind          | "The wind can be up to 50 mph either way."
-  limit         | "An anchor has to hold 50 to 1,000 lb."
-  start         | "A has to lie 15 to 40 ft across, and 20 to 60 ft down."
-  finish        | "B has to lie 80 to 105 ft across, and 20 to 60 ft down."
-  rock_count    | "A crossing can have up to six rocks besides its peaks."
-  flag_count    | "A crossing has to have one to six flags."
-  near_edge     | "Tips and flags have to be at least 5 ft inside the picture."
-  stray_flag    | "Every flag has to be right of A and left of B."
-  loose_anchor  | "A and B have to be on their peaks, and any other anchor on a rock."
-  close_anchors | "Anchors have to be at least 5 ft apart."
-  damaged       | "It's damaged, or was cut short."
-  unwon         | "Its rig doesn't get her across on the star's length."
 }
 
 pub fn Layout.has(self, seat: Seat) -> Bool {

@@ -4,7 +4,7 @@ import codec
 import json
 import sha256
 import ./custom { Custom, Shared, describes }
-import ./layout { Flaw }
+import ./flaw { Flaw }
 
 const fingerprint_size = 32
 

@@ -1,6 +1,6 @@
 // Puts the end of a crossing into words.
 import ./crossing { Crossing }
-import ./custom { Snag }
+import ./flaw { Flaw }
 import ./level { Level }
 import ./passing { goes_past, went_over, went_under }
 import ./rig { Point, Refusal, Rig }
@@ -24,7 +24,7 @@ pub fn point_name(point: Point) -> Text {
   if point is :knot(_) { "knot {point.label()}" } else { "anchor {point.label()}" }
 }
 
-pub fn write(level: Level, rig: Rig, crossing: Crossing, snag: Snag? = none) -> Report {
+pub fn write(level: Level, rig: Rig, crossing: Crossing, snag: Flaw? = none) -> Report {
   step = crossing.last_step()
   match crossing.verdict.outcome {
     :crossed => Report { title: "She's across!", detail: praise(level, rig.used(), snag) }
@@ -50,7 +50,7 @@ fn mishap(title: Str, spot: Spot) -> Report {
   Report { title, detail: "She stood {place(spot)}. Every anchor held." }
 }
 
-fn praise(level: Level, used: Int, snag: Snag?) -> Text {
+fn praise(level: Level, used: Int, snag: Flaw?) -> Text {
   held = "Every anchor held, on {used} ft of rope."
   if snag is some(found) { return "{held} That earns no star. {found.reason()}" }
   par = level.par else return held

@@ -52,8 +52,7 @@ fn flag_count(flags: [Bool]) -> Text {
 }
 
 view Ending(crossing: Crossing) {
-  live snag = if game.own?.role == :setter { game.own?.snag() } else { none }
-  live written = report.write(game.level, game.plan, crossing, snag: @snag)
+  live written = report.write(game.level, game.plan, crossing, snag: game.own?.why_no_star())
 
   <hgroup><h3>{@written.title}</h3><p>{@written.detail}</p></hgroup>
   if walk.outcome == :crossed and game.level_index is some(index) { <Onward index={index}/> }

@@ -5,8 +5,6 @@ import router
 import widgets/dialog
 import widgets/toasts
 import ../game
-import ../rules/custom { Custom, Snag }
-import ../rules/layout { Flaw }
 import ../rules/link
 import ../shelf
 
@@ -21,13 +19,8 @@ task open_link {
 
   // If it stayed in the address, a reload would bring back a crossing that had been deleted.
   router.replace(Href.on_this_site(page_address()) else "/")
-  crossing = link.open(text) catch refusal {
-    reason = match refusal {
-      Flaw(flaw) => "{flaw.reason}"
-      Snag(snag) => snag.reason()
-    }
-
-    toasts.show("That link was refused. {reason}", kind: :error, duration: 0s)
+  crossing = link.open(text) catch flaw {
+    toasts.show("That link was refused. {flaw.reason()}", kind: :error, duration: 0s)
     return
   }
 
@@ -39,18 +32,12 @@ task open_link {
 // A link that the browser wouldn't put on the clipboard.
 var uncopied: Text? = none
 
-fn why_no_link(crossing: Custom) -> Text {
-  if crossing.snag() is some(snag) { return snag.reason() }
-  if crossing.role != :setter { return "This crossing has lost its star, so it has no link." }
-  "Get her across this crossing as it stands, and then you can copy its link."
-}
-
 action copy_link() {
   skip if running
 
   crossing = game.own else return
   shared = crossing.shared() else {
-    toasts.show(why_no_link(crossing), kind: :warning)
+    toasts.show(crossing.why_no_link().reason(), kind: :warning)
     return
   }
 
