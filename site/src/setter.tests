@@ -2,7 +2,7 @@
 import json
 import test_tabs { BrowserTab, css }
 import ./player
-import ./rules/custom { Saved }
+import ./rules/saved { Saved }
 
 // Opens the page, and adds a crossing.
 pub fn open_new() -> BrowserTab {

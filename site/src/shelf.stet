@@ -3,7 +3,8 @@
 import json { Json }
 import storage
 import ./game
-import ./rules/custom { Custom, Saved }
+import ./rules/custom { Custom }
+import ./rules/saved { Saved }
 
 data Record is Json { order: Int, crossing: Saved }
 
@@ -32,8 +33,11 @@ pub fn find(id: Str) -> Custom? {
 
 pub fn add(id: Str, crossing: Custom) {
   order = @records.all.map((_, record) => record.order).max() else 0
-  @records.set(id, Record { order: order.saturating_add(1), crossing: crossing.saved() })
+  @records.set(id, Record { order: order.saturating_add(1), crossing: Saved.of(crossing) })
 }
 
-pub fn save(id: Str, crossing: Custom) { @records.change(id, it => it.crossing = crossing.saved()) }
+pub fn save(id: Str, crossing: Custom) {
+  @records.change(id, it => it.crossing = Saved.of(crossing))
+}
+
 pub fn remove(id: Str) { @records.remove(id) }

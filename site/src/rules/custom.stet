@@ -1,11 +1,12 @@
 // A crossing that a player has set, with the rig that's on it and the win that sets its star.
 import json { Json }
 import unicode
+import ./blurb
 import ./edits { Edit }
 import ./flaw { Flaw }
 import ./layout { Layout, first_light, is_within_limits }
 import ./level { Level }
-import ./rig { Rig, Rope }
+import ./rig { Rig }
 import ./star { check_earns_star, gets_across, is_unknotted, reaches, snag_in }
 
 // A friend got the crossing from a link. A setter's best is the star.
@@ -59,28 +60,13 @@ pub fn Custom.level(self) -> Level {
   )
   claim result.par == @star?.used() and result.sample_rig == (@star?.ropes else [])
 
-  unwon = Level {
+  Level {
     ..@layout.level(),
     name: @name,
-    brief: if @role == :setter {
-      "Get her across it as it stands, and you can share it."
-    } else {
-      "This one came from a link."
-    },
-  }
-
-  star = @star else return unwon
-  Level {
-    ..unwon,
-    brief: if @role == :setter {
-      "It's ready to share. Any edit but renaming will withdraw its star."
-    } else {
-      "This one came from a link. It can be won, star and all."
-    },
-    hint: "The setter got her across on {star.ropes.size.with_noun("rope", "ropes")}, "
-      + "with {star.used()} ft cut.",
-    par: star.used(),
-    sample_rig: star.ropes,
+    brief: blurb.brief(@role, @star is not none),
+    hint: if @star is some(star) { blurb.hint(star) } else { "" },
+    par: @star?.used(),
+    sample_rig: @star?.ropes else [],
   }
 }
 
@@ -154,62 +140,4 @@ pub fn Custom.keep_wins_of(edit self, replaced: Custom) {
   if @layout == replaced.layout {
     self = Custom { ..self, star: replaced.star, role: replaced.role }
   }
-}
-
-// What the browser keeps of a crossing. There are no `star_ropes` until it has a star.
-pub data Saved is Json {
-  name: Text,
-  layout: Layout,
-  ropes: List<Rope>,
-  star_ropes: List<Rope>,
-  role: Role,
-}
-
-pub fn Custom.saved(self) -> Saved {
-  star_ropes = @star?.ropes else []
-  Saved { name: @name, layout: @layout, ropes: @plan.ropes, star_ropes, role: @role }
-}
-
-pub fn Saved.check(self) { check_limits(@name, @layout) }
-
-// Saved text may have been changed, so the star is kept only if its rig would still earn it.
-pub fn Saved.restore(self) -> Custom {
-  var custom = Custom(@name, layout: @layout, role: @role)
-  bare = @layout.level()
-  custom.rerig(bare.rig_of(@ropes))
-  custom.award_star(bare.rig_of(@star_ropes)) catch _ { return custom }
-  custom
-}
-
-// What a link holds: the crossing, its star's length and the rig that earned it.
-pub data Shared is Json { name: Text, layout: Layout, star: Int, ropes: List<Rope> }
-
-pub spec fn describes(shared: Shared, custom: Custom) -> Bool {
-  shared.name == custom.name
-    and shared.layout == custom.layout
-    and custom.star is some(star)
-    and shared.ropes == star.ropes
-    and shared.star == shared.ropes.sum(rope => rope.feet)
-}
-
-pub fn Custom.shared(self) -> Shared? {
-  claim (result is none) == (@star is none)
-  claim if result is some(shared) { describes(shared, self) }
-
-  star = try @star
-  Shared { name: @name, layout: @layout, star: star.used(), ropes: star.ropes }
-}
-
-// Anyone can write a link, so its rig is tried before it's believed.
-pub fn Shared.accept(self) -> Custom {
-  claim if succeeds { describes(self, result) }
-  claim if succeeds {
-    result.plan.ropes.is_empty() and result.role == :friend(none)
-  }
-
-  var custom = Custom(@name, layout: @layout, role: :friend(none))
-  winner = @layout.level().rig_of(@ropes)
-  if winner.ropes != @ropes or winner.used() != @star { fail Flaw.unwon }
-  custom.award_star(winner)
-  custom
 }

@@ -1,7 +1,9 @@
 import ./aim
 import ./fixtures { crossed_on, rope, send }
 import ./layout { Crag, at }
+import ./link { Shared }
 import ./rig { Feet, Rope, finish, start }
+import ./saved { Saved }
 
 fn star_after(lengths: [Feet]) -> Int? {
   custom = crossed_on(lengths)
@@ -62,8 +64,8 @@ test "a step that Undo brings back takes a later win only if it has the same lay
 }
 
 test "a crossing is restored as it was saved, but not with a star that can't be won" {
-  expect crossed_on([]).saved().restore() == crossed_on([])
-  var saved = crossed_on([81, 90]).saved()
+  expect Saved.of(crossed_on([])).restore() == crossed_on([])
+  var saved = Saved.of(crossed_on([81, 90]))
   expect saved.restore() == crossed_on([81, 90])
   saved.layout.anchors[0].limit = 170
   expect saved.restore().star is none
@@ -114,7 +116,7 @@ test "a win that earns no star leaves an earlier one, in the save too" {
   var custom = crossed_on([83])
   send(edit custom, knotted_line)
   expect custom.why_no_star() == Flaw.no_third_anchor and custom.best() == 83
-  expect custom.saved().restore() == custom
+  expect Saved.of(custom).restore() == custom
 }
 
 test "if both the supply and a knot would stop a friend, the supply is the reason given" {

@@ -1,8 +1,9 @@
 // The levels, rigs and crossings that tests share. Most are small enough to work out by hand.
 import ./crossing
-import ./custom { Custom, Shared }
+import ./custom { Custom }
 import ./layout { Bolt, Crag, Layout, at }
 import ./level { Anchor, Level }
+import ./link { Shared }
 import ./report
 import ./rig { Feet, Point, Rig, Rope, finish, start }
 import ./route { Leg, Spot }
@@ -112,7 +113,7 @@ pub fn crossed_on(lengths: [Feet]) -> Custom {
 
 // A new crossing that has been won on 81 ft.
 pub fn won_on_81() -> Shared {
-  crossed_on([83, 81, 83]).shared() else panic("it has a star")
+  Shared.of(crossed_on([83, 81, 83])) else panic("it has a star")
 }
 
 // Only the setter could have tied this, before they cut the supply.

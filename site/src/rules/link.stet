@@ -1,12 +1,47 @@
 // What follows the # of a link: a crossing as JSON in base64, and then a fingerprint of that text.
 // Without one, damage could turn a crossing into another that can also be won.
 import codec
-import json
+import json { Json }
 import sha256
-import ./custom { Custom, Shared, describes }
+import ./custom { Custom }
 import ./flaw { Flaw }
+import ./layout { Layout }
+import ./rig { Rope }
 
 const fingerprint_size = 32
+
+// What a link holds: the crossing, its star's length and the rig that earned it.
+pub data Shared is Json { name: Text, layout: Layout, star: Int, ropes: List<Rope> }
+
+spec fn describes(shared: Shared, custom: Custom) -> Bool {
+  shared.name == custom.name
+    and shared.layout == custom.layout
+    and custom.star is some(star)
+    and shared.ropes == star.ropes
+    and shared.star == shared.ropes.sum(rope => rope.feet)
+}
+
+pub fn Shared.of(custom: Custom) -> Shared? {
+  claim (result is none) == (custom.star is none)
+  claim if result is some(shared) { describes(shared, custom) }
+
+  star = try custom.star
+  Shared { name: custom.name, layout: custom.layout, star: star.used(), ropes: star.ropes }
+}
+
+// Anyone can write a link, so its rig is tried before it's believed.
+pub fn Shared.accept(self) -> Custom {
+  claim if succeeds { describes(self, result) }
+  claim if succeeds {
+    result.plan.ropes.is_empty() and result.role == :friend(none)
+  }
+
+  var custom = Custom(@name, layout: @layout, role: :friend(none))
+  winner = @layout.level().rig_of(@ropes)
+  if winner.ropes != @ropes or winner.used() != @star { fail Flaw.unwon }
+  custom.award_star(winner)
+  custom
+}
 
 pub fn fingerprint(text: [u8]) -> Text { codec.hex(sha256.sha256(text)[..fingerprint_size / 2]) }
 

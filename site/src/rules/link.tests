@@ -1,10 +1,10 @@
-import ./custom { Saved }
 import ./fixtures { crossed_on, horns, horns_ropes, rope, send, won_on_81 }
 import ./layout { at }
 import ./level { Level }
 import ./rig { finish, start }
+import ./saved { Saved }
 
-test "there's nothing to share until she's across" { expect crossed_on([76]).shared() is none }
+test "there's nothing to share until she's across" { expect Shared.of(crossed_on([76])) is none }
 
 test "the friend plays the setter's level, with an empty rig and no best" {
   name = each("x", `"<é>" \ #?%&`, "🏔".repeat(30))
@@ -16,19 +16,19 @@ test "the friend plays the setter's level, with an empty rig and no best" {
     role: :setter,
   }.restore()
 
-  got = open(write(sent.shared() else panic("it has a star")))
+  got = open(write(Shared.of(sent) else panic("it has a star")))
   expect got.level() == Level { ..sent.level(), brief: got.level().brief }
   expect got.level().par == 142 and got.plan.left == 160 and got.best() is none
 }
 
 test "a friend can't edit a crossing from a link, and their wins set only their best" {
-  link = write(crossed_on([83]).shared() else panic("it has a star"))
+  link = write(Shared.of(crossed_on([83])) else panic("it has a star"))
   var got = open(link)
   expect got.rename("Ours") fails Flaw.locked
   expect got.apply(:wind(0)) fails Flaw.locked
   for feet in [80, 82, 81, 83] { send(edit got, [rope(start, finish, feet)]) }
-  expect got.best() == 81 and got.level().par == 83 and got.shared().map(write) == link
-  expect got.saved().restore() == got
+  expect got.best() == 81 and got.level().par == 83 and Shared.of(got).map(write) == link
+  expect Saved.of(got).restore() == got
 }
 
 test "a link is refused wherever it's cut off, and whichever character is changed" {

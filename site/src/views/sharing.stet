@@ -5,7 +5,7 @@ import router
 import widgets/dialog
 import widgets/toasts
 import ../game
-import ../rules/link
+import ../rules/link { Shared }
 import ../shelf
 
 fn page_address() -> Text { router.url.cut('#').0 }
@@ -25,7 +25,8 @@ task open_link {
   }
 
   id = link.fingerprint(text)
-  if shelf.find(id)?.shared() != crossing.shared() { shelf.add(id, crossing) }
+  is_listed = shelf.find(id) is some(kept) and Shared.of(kept) == Shared.of(crossing)
+  if not is_listed { shelf.add(id, crossing) }
   game.open(id)
 }
 
@@ -36,7 +37,7 @@ action copy_link() {
   skip if running
 
   crossing = game.own else return
-  shared = crossing.shared() else {
+  shared = Shared.of(crossing) else {
     toasts.show(crossing.why_no_link().reason(), kind: :warning)
     return
   }

@@ -1,8 +1,9 @@
 import test_tabs { BrowserTab, css, open_tab, wait }
 import ../player { anchors, cross, dock, lengths, ropes, supply }
-import ../rules/custom { Role, Saved, Shared }
+import ../rules/custom { Role }
 import ../rules/fixtures { largest, rope, tight, won_on_75, won_on_81, won_on_a_knot }
 import ../rules/rig { Rope, finish, start }
+import ../rules/saved { Saved }
 import ../setter {
   awards, brief, choose_mine, file_of, listed, open_saved, open_won, set, starred_at, title,
 }
