@@ -1,6 +1,7 @@
 // Paints the state of the game on two canvases: the scenery, and all that moves in front of it.
 import browser
 import ./draw/anchors
+import ./draw/dot { Dot }
 import ./draw/endings
 import ./draw/flags
 import ./draw/guides
@@ -10,9 +11,11 @@ import ./draw/scenery
 import ./draw/sway { Sway }
 import ./draw/walker { Figure }
 import ./game
-import ./pointer
+import ./gestures/editing
+import ./gestures/rigging
 import ./rules/aim
-import ./rules/vector { xy }
+import ./rules/rig { Point }
+import ./rules/vector { Vector, xy }
 import ./rules/web { Web }
 import ./walk
 
@@ -34,6 +37,20 @@ var motion = Sway(walk.shown)
 
 // The seconds since the crossing ended.
 var ending_age = 0.0
+
+// The web in the latest frame, which may be swinging or falling.
+var last_drawn: Web? = none
+
+// The anchor or knot that's seen at this place, where `pixel` is the pen's. A knot that's on the
+// move is found where it's drawn, or else where it will be once it rests.
+pub fn point_at(place: Vector, pixel: F64) -> Point? {
+  dot.pointed_at(dots_of(@last_drawn else walk.shown, pixel), place)
+    else dot.pointed_at(dots_of(walk.shown, pixel), place)
+}
+
+fn dots_of(shown: Web, pixel: F64) -> List<Dot> {
+  anchors.dots(game.level, pixel) + ropes.knot_dots(game.level, shown, pixel)
+}
 
 pub fn paint_action(canvas: HTMLCanvasElement) {
   stillness = window.match_media("(prefers-reduced-motion: reduce)")
@@ -62,14 +79,14 @@ fn draw_frame(pen: Pen, shown: Web, time: F64) {
 
   if walk.phase == :rigging { draw_selection(pen, shown) }
   draw_web(pen, shown, time)
-  draw_pointer(pen, time)
+  if game.is_editing { draw_editing(pen) } else { draw_rigging(pen, time) }
   anchors.draw(pen, game.level, walk.shown.loads)
   draw_walker(pen, shown, time)
 }
 
 // The flags hang in front of the ropes, so that their numbers can be read.
 fn draw_web(pen: Pen, shown: Web, time: F64) {
-  pointer.note_drawn(shown)
+  @last_drawn = shown
   ropes.draw(pen, game.level, shown)
   flags.draw(pen, game.level, walk.in_reach, walk.touched, time)
   ropes.draw_knots(pen, game.level, shown)
@@ -126,11 +143,14 @@ fn draw_selection(pen: Pen, shown: Web) {
   }
 }
 
-fn draw_pointer(pen: Pen, time: F64) {
-  for handle in pointer.handles { guides.draw_hold(pen, handle.place.vector()) }
-  if pointer.carried() is some((from, to)) { guides.draw_move(pen, from.place, to.place) }
-  if pointer.hovered is some(grip) { guides.draw_hold(pen, grip.position) }
-  if pointer.new_rope() is some((from, to)) {
+fn draw_editing(pen: Pen) {
+  for handle in editing.handles { guides.draw_hold(pen, handle.place.vector()) }
+  if editing.carried() is some((from, to)) { guides.draw_move(pen, from.place, to.place) }
+}
+
+fn draw_rigging(pen: Pen, time: F64) {
+  if rigging.hovered is some(grip) { guides.draw_hold(pen, grip.position) }
+  if rigging.new_rope() is some((from, to)) {
     guides.draw_new_rope(pen, from, to, aim.feet_between(from, to), game.plan.left)
   } else if game.level_index == 0 and game.plan.ropes.is_empty() {
     guides.draw_invitation(pen, game.level, time)

@@ -7,6 +7,7 @@ import ./rules/fixtures { hanging, recut_one }
 import ./rules/level { Level }
 import ./rules/levels
 import ./rules/rig { Rig }
+import ./rules/vector { Vector }
 import ./rules/web
 import ./setter { place }
 

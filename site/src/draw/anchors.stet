@@ -1,9 +1,9 @@
 // Each anchor is a dial, which fills as its load nears its limit.
-import ../rules/aim { Dot }
 import ../rules/level { Level, width }
 import ../rules/report
 import ../rules/vector { xy }
 import ./color { gold, green, ink, red, white }
+import ./dot { Dot }
 import ./pen { Pen }
 
 const dial_pixels = 13.0

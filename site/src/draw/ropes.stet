@@ -1,10 +1,10 @@
 // The ropes, colored by their pull, and the knots between them.
-import ../rules/aim { Dot }
 import ../rules/drape
 import ../rules/level { Level }
 import ../rules/vector { Vector }
 import ../rules/web { Web }
 import ./color { Color, hex, ink, white }
+import ./dot { Dot }
 import ./flags
 import ./pen { Pen }
 

@@ -1,10 +1,8 @@
-// Finds what the player is pointing at.
+// Finds where on the web the player is pointing, to tie a rope there or to pick it.
 import ./drape
-import ./edits { Part }
-import ./layout { Layout, Place }
 import ./level { Level }
 import ./report
-import ./rig { Feet, Hold, Point, Rig }
+import ./rig { Feet, Hold, Rig }
 import ./vector { Vector }
 import ./web { Web }
 
@@ -33,15 +31,6 @@ pub fn nearest(among: [Grip], pointer: Vector, radius: F64) -> Grip? {
   close.min_by(grip => (grip.hold is not :at(_), grip.position.distance_to(pointer)))
 }
 
-// An anchor or a knot as it's drawn, which for a knot isn't always where it hangs.
-pub data Dot { point: Point, middle: Vector, radius: F64 }
-
-// If the pointer is on any of the dots, it means the one whose middle is nearest.
-pub fn point_under(dots: [Dot], pointer: Vector) -> Point? {
-  if not dots.any(dot => dot.middle.distance_to(pointer) <= dot.radius) { return none }
-  dots.min_by(dot => dot.middle.distance_to(pointer))?.point
-}
-
 // A new rope is cut to the fewest whole feet that reach.
 pub fn feet_between(from: Vector, to: Vector) -> Feet {
   from.distance_to(to).ceil().to_int_clamped(low: 1)
@@ -52,31 +41,4 @@ pub fn Grip.label(self, plan: Rig) -> Text {
     :at(point) => report.point_name(point)
     :along(rope, feet) => "{feet} ft along {plan.ropes[rope].label()}"
   }
-}
-
-// Something that a setter can drag, and where it is.
-pub data Handle { part: Part, place: Place }
-
-// The flags come first, since they're drawn in front of rock.
-pub fn handles(layout: Layout) -> List<Handle> {
-  var found = List<Handle>()
-  for index, place in layout.flags { found.push(Handle { part: :flag(index), place }) }
-  found.push(Handle { part: :seat(:start), place: layout.start })
-  found.push(Handle { part: :seat(:finish), place: layout.finish })
-  for index, rock in layout.rocks {
-    found.push(Handle { part: :seat(:rock(index)), place: rock.tip })
-  }
-
-  found
-}
-
-pub fn nearest_handle(among: [Handle], pointer: Vector, radius: F64) -> Handle? {
-  close = among.filter(handle => handle.place.vector().distance_to(pointer) <= radius)
-  close.min_by(handle => handle.place.vector().distance_to(pointer))
-}
-
-// A handle moves by whole feet.
-pub fn Handle.moved_by(self, shift: Vector) -> Handle {
-  to = @place.vector() + shift
-  Handle { ..self, place: layout.at(to.x.round().to_int_clamped(), to.y.round().to_int_clamped()) }
 }
