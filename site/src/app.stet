@@ -48,8 +48,8 @@ view Page() {
           <Briefing/>
           if game.own is not none { <CrossingTools/> }
           <Supply/>
-          if game.is_editing and game.own is some(crossing) {
-            <Editor name={crossing.name} layout={crossing.layout}/>
+          if game.is_editing and game.own is some(custom) {
+            <Editor name={custom.name} layout={custom.layout}/>
           } else {
             <RopeTable/>
             <AnchorTable/>

@@ -30,20 +30,20 @@ pub var is_editing = false
 pub var history = undo.History<Work>.new()
 
 pub live level_index: Size? = if @work is :built_in(index, _) { index } else { none }
-pub live own: Custom? = if @work is :custom(_, crossing) { crossing } else { none }
+pub live own: Custom? = if @work is :custom(_, custom) { custom } else { none }
 pub live open_id: Text = if @work is :custom(id, _) { id } else { @level.name }
 
 pub live level = match @work {
   :built_in(index, _) => levels.all[index]
-  :custom(_, crossing) => crossing.level()
+  :custom(_, custom) => custom.level()
 }
 
 pub live plan = match @work {
   :built_in(_, rig) => rig
-  :custom(_, crossing) => crossing.plan
+  :custom(_, custom) => custom.plan
 }
 
-pub live best = if @own is some(crossing) { crossing.best() } else { progress.best_on(@level) }
+pub live best = if @own is some(custom) { custom.best() } else { progress.best_on(@level) }
 
 // Makes a change to the rig, or tells the player why it can't be made.
 fn change(make_change: fn(edit Rig) fails Refusal) -> ignorable Bool {
@@ -56,7 +56,7 @@ fn change(make_change: fn(edit Rig) fails Refusal) -> ignorable Bool {
   var rerigged = copy @work
   match edit rerigged {
     :built_in(_, rig) => rig = changed
-    :custom(_, crossing) => crossing.rerig(changed)
+    :custom(_, custom) => custom.rerig(changed)
   }
 
   take_step(rerigged)
@@ -99,7 +99,7 @@ fn adopt(take changed: Work) {
   _ = walk.shown
   match @work {
     :built_in(_, rig) => progress.save_ropes(@level, rig.ropes)
-    :custom(id, crossing) => shelf.save(id, crossing)
+    :custom(id, custom) => shelf.save(id, custom)
   }
 }
 
@@ -158,11 +158,11 @@ pub fn replace_ropes(ropes: [Rope]) {
   walk.reset()
 }
 
-pub fn record_crossing() {
-  if edit @work is :custom(_, crossing) { crossing.record_crossing() }
+pub fn record_win() {
+  if edit @work is :custom(_, custom) { custom.record_win() }
   match @work {
-    :built_in(index, rig) => progress.save_crossing(levels.all[index], rig.used())
-    :custom(id, crossing) => shelf.save(id, crossing)
+    :built_in(index, rig) => progress.save_win(levels.all[index], rig.used())
+    :custom(id, custom) => shelf.save(id, custom)
   }
 }
 
@@ -190,7 +190,7 @@ pub fn follow_other_tab() {
 
 // The first level stands in for a crossing that isn't there.
 fn saved_work(id: Str) -> Work {
-  if shelf.find(id) is some(crossing) { return :custom(id, crossing) }
+  if shelf.find(id) is some(custom) { return :custom(id, custom) }
   index = levels.all.find_where(it => it.name == id) else 0
   :built_in(index, levels.all[index].rig_of(progress.ropes_on(levels.all[index])))
 }

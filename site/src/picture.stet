@@ -35,7 +35,7 @@ pub fn paint_scenery(canvas: HTMLCanvasElement) {
 
 var motion = Sway(walk.shown)
 
-// The seconds since the crossing ended.
+// The seconds since the attempt ended.
 var ending_age = 0.0
 
 // The web in the latest frame, which may be swinging or falling.

@@ -1,6 +1,6 @@
 import test_tabs { wait }
 import ./player { color_at, open_still, open_with_line }
-import ./rules/crossing
+import ./rules/attempt { Attempt }
 import ./rules/drape
 import ./rules/fixtures { recut }
 import ./rules/level { Level }
@@ -50,7 +50,7 @@ test "wherever a flag hung, she'd touch it if the band is there, and miss it if 
     each<(Int, List<Feet>)>((0, [90]), (1, [24, 69, 26]), (3, [9, 8, 1]), (4, [72, 37, 36]))
   level = levels.all[index]
   plan = recut(level, lengths)
-  path = crossing.attempt(level, plan)?.shoulder_path() else panic("there's a route")
+  path = Attempt.of(level, plan)?.shoulder_path() else panic("there's a route")
   strides = List.filled_by(path.size - 1, i => (path[i], path[i + 1]))
   var flags = List<Vector>()
   for (from, to) in strides.sorted_by(stride => -stride.0.distance_to(stride.1))[..4] {
@@ -60,7 +60,7 @@ test "wherever a flag hung, she'd touch it if the band is there, and miss it if 
     }
   }
 
-  steps = crossing.attempt(Level { ..level, flags }, plan)?.steps else panic("there's a route")
+  steps = Attempt.of(Level { ..level, flags }, plan)?.steps else panic("there's a route")
   tab = open_still(level, plan)
   colors = flags.map(flag => color_at(tab, flag.x, flag.y))
   expect colors.has(band) and colors.any(color => color.a == 0)
@@ -77,7 +77,7 @@ test "every taut span has the legend's color for its pull, and no slack one is c
   (index, foot) = each((7, 50), (2, 2))
   level = levels.all[index]
   plan = level.rig_of(level.sample_rig)
-  steps = crossing.attempt(level, plan)?.steps else panic("there's a route")
+  steps = Attempt.of(level, plan)?.steps else panic("there's a route")
   tab = open_still(level, plan)
   tab.type("Try her weight", "{foot}")
   wait(1s)

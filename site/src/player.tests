@@ -67,7 +67,7 @@ pub fn open_with_line(feet: Int) -> BrowserTab {
 
 pub fn dock(tab: BrowserTab) -> List<Text> { tab.texts(css(".dock h3, .dock p")) }
 
-// Sends her across, and waits for the crossing to end.
+// Sends her across, and waits for the attempt to end.
 pub fn cross(tab: BrowserTab) {
   tab.set_frame_rate(4)
   tab.click("Send her across")

@@ -2,7 +2,7 @@ import math
 import test_tabs { BrowserTab, css, open_tab, wait }
 import ./draw/flags
 import ./player { anchor_a, anchor_b, canvas, click_at, color_at, picked, pixels, point }
-import ./rules/crossing
+import ./rules/attempt { Attempt }
 import ./rules/fixtures { hanging, recut_one }
 import ./rules/level { Level }
 import ./rules/levels
@@ -236,7 +236,7 @@ test "a fallen knot is picked where it's drawn, even if it's back before the pre
   tab = player.open_sample(6)
   for _ in 0..2 { tab.click("Shorten C–1") }
   plan = recut_one(sky_bridge, "C–1", 32)
-  step = crossing.attempt(sky_bridge, plan)?.last_step() else panic("there's a route")
+  step = Attempt.of(sky_bridge, plan)?.last_step() else panic("there's a route")
   wreck = web.hang(sky_bridge, plan, stance: step.spot.stance(plan), near: step.web, torn: 2)
   player.cross(tab)
   wait(2s)

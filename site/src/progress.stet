@@ -28,6 +28,6 @@ pub fn has_star(level: Level) -> Bool {
 pub fn save_open(id: Str) { @saved.change(it => it.open = id) }
 pub fn save_ropes(level: Level, ropes: [Rope]) { @saved.change(it => it.ropes[level.name] = ropes) }
 
-pub fn save_crossing(level: Level, feet: Int) {
+pub fn save_win(level: Level, feet: Int) {
   @saved.change(it => it.best[level.name] = min(feet, it.best.get(level.name) else feet))
 }

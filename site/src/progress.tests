@@ -13,7 +13,7 @@ test "each level keeps its rig, through a reload" {
   expect ropes(tab) == ["A–B 78 ft slack"]
 }
 
-test "only a finished crossing counts, and the least rope is kept" {
+test "only a finished win counts, and the least rope is kept" {
   set_time_limit(120s)
   tab = open_with_line(80)
   cross(tab)

@@ -6,9 +6,10 @@ import ./game
 import ./rules/custom { Custom }
 import ./rules/saved { Saved }
 
+// Saves hold these two names, so they mustn't change.
 data Record is Json { order: Int, crossing: Saved }
 
-pub data Entry { key id: Text, crossing: Saved }
+pub data Entry { key id: Text, saved: Saved }
 
 live records = storage.records<Record>("crossings", on.outside_change: game.follow_other_tab())
 
@@ -16,14 +17,14 @@ pub live is_loading = @records.is_loading
 
 // These are in the order that they were added.
 pub live entries = @records.all
-  .map((id, record) => (record.order, Entry { id, crossing: record.crossing }))
+  .map((id, record) => (record.order, Entry { id, saved: record.crossing }))
   .sorted_by(((order, _)) => order)
-  .filter_map(((_, entry)) => if is_sound(entry.crossing) { some(entry) } else { none })
+  .filter_map(((_, entry)) => if is_sound(entry.saved) { some(entry) } else { none })
 
 pub live unreadable_count = @records.unreadable.size + @records.all.size - @entries.size
 
-fn is_sound(crossing: Saved) -> Bool {
-  crossing.check() catch _ { return false }
+fn is_sound(saved: Saved) -> Bool {
+  saved.check() catch _ { return false }
   true
 }
 
@@ -31,13 +32,11 @@ pub fn find(id: Str) -> Custom? {
   (try @records.all.get(id)).crossing.restore() catch _ { return none }
 }
 
-pub fn add(id: Str, crossing: Custom) {
+pub fn add(id: Str, custom: Custom) {
   order = @records.all.map((_, record) => record.order).max() else 0
-  @records.set(id, Record { order: order.saturating_add(1), crossing: Saved.of(crossing) })
+  @records.set(id, Record { order: order.saturating_add(1), crossing: Saved.of(custom) })
 }
 
-pub fn save(id: Str, crossing: Custom) {
-  @records.change(id, it => it.crossing = Saved.of(crossing))
-}
+pub fn save(id: Str, custom: Custom) { @records.change(id, it => it.crossing = Saved.of(custom)) }
 
 pub fn remove(id: Str) { @records.remove(id) }

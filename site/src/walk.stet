@@ -1,7 +1,7 @@
-// Plays back the crossing of the rig that's being built.
+// Plays back her attempt on the rig that's being built.
 import ./game
 import ./rules/aim
-import ./rules/crossing
+import ./rules/attempt { Attempt }
 import ./rules/verdict { Worst }
 import ./rules/web { Web }
 import ./sound
@@ -15,7 +15,7 @@ pub var phase = Phase.rigging
 // How far along her route she is. While rigging, it's where the player is trying her weight.
 pub var feet = 0.0
 
-pub live forecast = crossing.attempt(game.level, game.plan)
+pub live forecast = Attempt.of(game.level, game.plan)
 pub live route_feet = (@forecast?.steps.size else 1) - 1
 pub live step = @feet.floor().to_int_clamped(0, @route_feet)
 pub live outcome = if @phase == :ended { @forecast?.verdict.outcome } else { none }
@@ -101,5 +101,5 @@ fn stride(seconds: F64) {
   if @step < ending.last { return }
   @phase = :ended
   sound.announce(ending.outcome)
-  if ending.outcome == :crossed { game.record_crossing() }
+  if ending.outcome == :crossed { game.record_win() }
 }

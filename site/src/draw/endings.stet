@@ -1,4 +1,4 @@
-// What's seen when a crossing ends. Each `age` is the seconds since it did.
+// What's seen when an attempt ends. Each `age` is the seconds since it did.
 import math { pi, tau }
 import ../rules/vector { Vector, xy }
 import ./color { Color, gold, green, hex, red, white }

@@ -1,5 +1,5 @@
 // Marks that help with rigging, and aren't part of the scene.
-import ../rules/crossing { Crossing }
+import ../rules/attempt { Attempt, arm_feet }
 import ../rules/layout { Place }
 import ../rules/level { Level }
 import ../rules/vector { Vector, xy }
@@ -35,11 +35,11 @@ pub fn draw_invitation(pen: Pen, level: Level, time: F64) {
 }
 
 // The band is what she can reach from each step. A flag whose middle is inside it gets touched.
-pub fn draw_reach(pen: Pen, walk: Crossing) {
-  path = walk.shoulder_path()
-  pen.discs(path, crossing.arm_feet, white.css(opacity: 0.15))
+pub fn draw_reach(pen: Pen, attempt: Attempt) {
+  path = attempt.shoulder_path()
+  pen.discs(path, arm_feet, white.css(opacity: 0.15))
   pen.dashes(path, white.css(opacity: 0.6), 1.6 * pen.pixel, 0.01, 1.1)
-  for step in walk.steps.filter(step => step.hits_rock) {
+  for step in attempt.steps.filter(step => step.hits_rock) {
     pen.disc(step.web.walker, 3.0 * pen.pixel, red.css())
   }
 }

@@ -107,7 +107,7 @@ pub fn Custom.award_star(edit self, winner: Rig) {
 
 // She has been sent along the rig. That counts only if it gets her across, on less rope than
 // before. A setter's win doesn't count if it has a snag.
-pub fn Custom.record_crossing(edit self) {
+pub fn Custom.record_win(edit self) {
   spec was = old self
   spec is_least = if was.star is some(star) { was.plan.used() < star.used() }
   spec is_win = gets_across(was.layout, was.plan) and snag_in(was.layout, was.plan) is none

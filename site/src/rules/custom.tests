@@ -93,7 +93,7 @@ test "a tight line's win is kept just if a friend can tie one" (x: FarAcross, y:
 fn stars_for(set: Layout, ropes: [Rope]) -> List<Bool> {
   saved = Saved { name: "Mine", layout: set, ropes, star_ropes: ropes, role: :setter }
   var sent = Saved { ..saved, star_ropes: [] }.restore(), is_accepted = true
-  sent.record_crossing()
+  sent.record_win()
   _ = Shared { name: "Mine", layout: set, star: sent.plan.used(), ropes }.accept() catch _ {
     is_accepted = false
   }

@@ -1,5 +1,5 @@
 // The levels, rigs and crossings that tests share. Most are small enough to work out by hand.
-import ./crossing
+import ./attempt { Attempt }
 import ./custom { Custom }
 import ./layout { Bolt, Crag, Layout, at }
 import ./level { Anchor, Level }
@@ -26,9 +26,9 @@ pub fn line(feet: Feet) -> Rig {
   plan
 }
 
-// The title and the detail of the report on a crossing.
+// The title and the detail of the report on an attempt.
 pub fn ending(level: Level, plan: Rig) -> Text {
-  written = report.write(level, plan, crossing.attempt(level, plan) else panic("there's a route"))
+  written = report.write(level, plan, Attempt.of(level, plan) else panic("there's a route"))
   "{written.title} | {written.detail}"
 }
 
@@ -101,7 +101,7 @@ pub const horns_ropes: List<Rope> = [
 // Ties these ropes, and sends her along them.
 pub fn send(edit custom: Custom, ropes: [Rope]) {
   custom.rerig(custom.level().rig_of(ropes))
-  custom.record_crossing()
+  custom.record_win()
 }
 
 // A new crossing, once she has been sent along lines of these lengths.

@@ -20,7 +20,7 @@ pub data Level {
   brief: Text = "",
   hint: Text = "",
   supply: Size,
-  par: Int? = none,   // A crossing on no more rope than this earns a star.
+  par: Int? = none,   // A win on no more rope than this earns a star.
   wind_mph: Int = 0,  // A positive wind blows to the right.
   anchors: List<Anchor>,
   flags: List<Vector> = [],
@@ -46,8 +46,8 @@ pub fn Rock.contains(self, point: Vector) -> Bool {
   for i, from in @outline {
     to = @outline[(i + 1) % @outline.size]
     if (from.y > point.y) == (to.y > point.y) { continue }
-    crossing = from.toward(to, (point.y - from.y) / (to.y - from.y))
-    if point.x < crossing.x { is_inside = not is_inside }
+    meeting = from.toward(to, (point.y - from.y) / (to.y - from.y))
+    if point.x < meeting.x { is_inside = not is_inside }
   }
 
   is_inside

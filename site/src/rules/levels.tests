@@ -1,12 +1,12 @@
 import random
 import ./aim
-import ./crossing
+import ./attempt { Attempt }
 import ./fixtures { recut }
 import ./statics { expect_balance_throughout }
 import ./web
 
 fn gets_across(level: Level, ropes: [Rope]) -> Bool {
-  crossing.attempt(level, level.rig_of(ropes))?.verdict.outcome == :crossed
+  Attempt.of(level, level.rig_of(ropes))?.verdict.outcome == :crossed
 }
 
 test "each sample rig works, and leaves the star to be earned" {

@@ -1,5 +1,5 @@
-// Puts the end of a crossing into words.
-import ./crossing { Crossing }
+// Puts the end of an attempt into words.
+import ./attempt { Attempt }
 import ./flaw { Flaw }
 import ./level { Level }
 import ./passing { goes_past, went_over, went_under }
@@ -24,26 +24,26 @@ pub fn point_name(point: Point) -> Text {
   if point is :knot(_) { "knot {point.label()}" } else { "anchor {point.label()}" }
 }
 
-pub fn write(level: Level, rig: Rig, crossing: Crossing, snag: Flaw? = none) -> Report {
-  step = crossing.last_step()
-  match crossing.verdict.outcome {
+pub fn write(level: Level, rig: Rig, attempt: Attempt, snag: Flaw? = none) -> Report {
+  step = attempt.last_step()
+  match attempt.verdict.outcome {
     :crossed => Report { title: "She's across!", detail: praise(level, rig.used(), snag) }
     :overloaded(anchor) => Report {
       title: "Anchor {anchor_name(anchor)} was overloaded",
       detail: "It took {pounds(step.web.loads[anchor])}, and holds "
         + "{pounds(level.anchors[anchor].limit)}. She stood {place(step.spot)}."
-        + at_worst(crossing, anchor),
+        + at_worst(attempt, anchor),
     }
     :hit_rock => mishap("She ran into the rock", step.spot)
     :sank => mishap("She sank into the valley", step.spot)
-    :missed_flags => missed_flags(level, crossing)
+    :missed_flags => missed_flags(level, attempt)
   }
 }
 
-fn at_worst(walk: Crossing, anchor: Size) -> Text {
-  worst = verdict.worst_on(walk.steps, anchor)
-  if worst.step == walk.verdict.last { return "" }
-  " At worst it would take {pounds(worst.load)}, {place(walk.steps[worst.step].spot)}."
+fn at_worst(attempt: Attempt, anchor: Size) -> Text {
+  worst = verdict.worst_on(attempt.steps, anchor)
+  if worst.step == attempt.verdict.last { return "" }
+  " At worst it would take {pounds(worst.load)}, {place(attempt.steps[worst.step].spot)}."
 }
 
 fn mishap(title: Str, spot: Spot) -> Report {
@@ -57,10 +57,10 @@ fn praise(level: Level, used: Int, snag: Flaw?) -> Text {
   if used <= par { "{held} That earns the star." } else { "{held} {par} ft earns the star." }
 }
 
-fn missed_flags(level: Level, walk: Crossing) -> Report {
+fn missed_flags(level: Level, attempt: Attempt) -> Report {
   var misses = List<Text>()
   for index in 0..level.flags.size {
-    if not verdict.is_touched(walk.steps, index) { misses.push(miss(level, walk, index)) }
+    if not verdict.is_touched(attempt.steps, index) { misses.push(miss(level, attempt, index)) }
   }
 
   Report {
@@ -69,18 +69,18 @@ fn missed_flags(level: Level, walk: Crossing) -> Report {
   }
 }
 
-fn miss(level: Level, walk: Crossing, index: Size) -> Text {
+fn miss(level: Level, attempt: Attempt, index: Size) -> Text {
   require index < level.flags.size
 
   // It never names a side of the flag that she didn't pass on.
-  spec path = walk.shoulder_path()
+  spec path = attempt.shoulder_path()
   spec flag = level.flags[index]
   claim if goes_past(path, flag) {
     (result == "above flag {index + 1}" and went_over(path, flag))
       or (result == "below flag {index + 1}" and went_under(path, flag))
   }
 
-  side = if walk.passes_above(level.flags[index]) { "above" } else { "below" }
+  side = if attempt.passes_above(level.flags[index]) { "above" } else { "below" }
   "{side} flag {index + 1}"
 }
 

@@ -1,3 +1,4 @@
+import ./attempt { shoulders }
 import ./fixtures { ending, gap, line, recut_one, step_at }
 import ./levels
 import ./vector { Vector, xy }
@@ -31,8 +32,8 @@ test "a tight line passes above a flag, and a slack one below" {
 fn side_named(path: [Vector]) -> Text {
   level = Level { ..gap(), flags: [xy(0.0, 0.0)] }
   steps = path.map(point => step_at(point + xy(0.0, 4.5)))
-  walk = Crossing { steps, verdict: verdict.judge(level.limits(), 1, steps) }
-  write(level, line(100), walk).detail.replace("{she_passed} ", "").replace(" flag 1.", "")
+  attempt = Attempt { steps, verdict: verdict.judge(level.limits(), 1, steps) }
+  write(level, line(100), attempt).detail.replace("{she_passed} ", "").replace(" flag 1.", "")
 }
 
 // A stride, 4 ft wide, that comes to the flag's cord after `lead` feet. It's then over or under
@@ -81,8 +82,8 @@ test "rounding doesn't put a stride that's all above the flag below it" {
 }
 
 // The ends of each stride that takes her shoulders from one side of a flag to the other.
-fn points_astride(walk: Crossing, flag: Vector) -> List<Vector> {
-  path = walk.steps.map(step => crossing.shoulders(step.web.walker))
+fn points_astride(attempt: Attempt, flag: Vector) -> List<Vector> {
+  path = attempt.steps.map(step => shoulders(step.web.walker))
   var points = List<Vector>()
   for i in 1..path.size {
     if (path[i - 1].x < flag.x) != (path[i].x < flag.x) { points.extend(path[i - 1..=i]) }
@@ -103,10 +104,10 @@ test "however far a rope is let out, no report names a side that she never passe
   }
 
   for plan in plans {
-    walk = crossing.attempt(level, plan) else panic("there's a route")
-    detail = write(level, plan, walk).detail
+    attempt = Attempt.of(level, plan) else panic("there's a route")
+    detail = write(level, plan, attempt).detail
     for index, flag in level.flags {
-      points = points_astride(walk, flag)
+      points = points_astride(attempt, flag)
       expect points.any(it => it.y < flag.y) or not detail.contains("above flag {index + 1}")
       expect points.any(it => it.y > flag.y) or not detail.contains("below flag {index + 1}")
     }
@@ -141,8 +142,9 @@ test "an overload ends with the worst, which may be on a later rope" {
 test "the anchor that's named is the furthest over, though another takes more" {
   hold_down = level_named("Hold-Down")
   plan = recut_one(hold_down, "C–1", 8)
-  walk = crossing.attempt(hold_down, plan) else panic("there's a route")
-  expect List.filled_by(3, anchor => verdict.worst_on(walk.steps, anchor).load) == [785, 722, 722]
+  attempt = Attempt.of(hold_down, plan) else panic("there's a route")
+  expect List.filled_by(3, anchor => verdict.worst_on(attempt.steps, anchor).load)
+    == [785, 722, 722]
   expect ending(hold_down, plan)
     == "Anchor C was overloaded | It took 696 lb, and holds 240 lb. She stood at anchor A. "
       + "At worst it would take 722 lb, 14 ft along the rope from anchor A to knot 1."
@@ -158,8 +160,8 @@ fn ending_with(limits: [Int], loads: [[Int; 3]]) -> Text {
     steps[foot].web.loads = loads[foot].map(it => it)
   }
 
-  walk = Crossing { steps, verdict: verdict.judge(limits, 0, steps) }
-  written = write(gap(limits: limits), line(4), walk)
+  attempt = Attempt { steps, verdict: verdict.judge(limits, 0, steps) }
+  written = write(gap(limits: limits), line(4), attempt)
   "{written.title} | {written.detail}"
 }
 

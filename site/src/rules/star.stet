@@ -1,5 +1,5 @@
 // What earns the star of a crossing that a player has set.
-import ./crossing
+import ./attempt { Attempt }
 import ./flaw { Flaw }
 import ./layout { Layout, Place, is_within_limits }
 import ./rig { Rig }
@@ -14,7 +14,7 @@ pub fn check_earns_star(layout: Layout, plan: Rig) {
 }
 
 pub fn gets_across(layout: Layout, plan: Rig) -> Bool {
-  crossing.attempt(layout.level(), plan)?.verdict.outcome == :crossed
+  Attempt.of(layout.level(), plan)?.verdict.outcome == :crossed
 }
 
 // A snag is a reason that a friend, who starts with nothing tied, couldn't tie this rig by hand.

@@ -1,5 +1,5 @@
 // Checks a settled web against README.md's figures, without the solver's help.
-import ./crossing
+import ./attempt { Attempt }
 import ./level { Level }
 import ./rig { Point, Rig }
 import ./vector { Vector, xy }
@@ -8,22 +8,22 @@ import ./web { Span, Stance, Web }
 // Checks every web that the page can show of a rig: each step, between steps, and after a fall.
 pub fn expect_balance_throughout(level: Level, plan: Rig) {
   expect_balance(level, plan, web.hang(level, plan), none)
-  walk = crossing.attempt(level, plan) else return
-  expect walk.steps.first()?.web.walker == level.anchors[0].position
-  expect walk.steps.last()?.web.walker == level.anchors[1].position
-  for step in walk.steps {
+  attempt = Attempt.of(level, plan) else return
+  expect attempt.steps.first()?.web.walker == level.anchors[0].position
+  expect attempt.steps.last()?.web.walker == level.anchors[1].position
+  for step in attempt.steps {
     expect_balance(level, plan, step.web, step.spot.stance(plan))
   }
 
-  for i in 1..=walk.verdict.last {
-    stance = walk.steps[i].spot.stance(plan, short_by: [0.06, 0.5, 0.94][i % 3])
-    in_stride = web.hang(level, plan, stance: stance, near: walk.steps[i - 1].web)
+  for i in 1..=attempt.verdict.last {
+    stance = attempt.steps[i].spot.stance(plan, short_by: [0.06, 0.5, 0.94][i % 3])
+    in_stride = web.hang(level, plan, stance: stance, near: attempt.steps[i - 1].web)
     expect_balance(level, plan, in_stride, stance)
   }
 
-  if walk.verdict.outcome is :overloaded(torn) {
-    stance = walk.last_step().spot.stance(plan)
-    wreck = web.hang(level, plan, stance: stance, near: walk.last_step().web, torn: torn)
+  if attempt.verdict.outcome is :overloaded(torn) {
+    stance = attempt.last_step().spot.stance(plan)
+    wreck = web.hang(level, plan, stance: stance, near: attempt.last_step().web, torn: torn)
     expect_balance(level, plan, wreck, stance, torn: torn)
   }
 }

@@ -1,4 +1,4 @@
-// Decides how a crossing ends, from what's measured at each foot of it.
+// Decides how an attempt ends, from what's measured at each foot of it.
 import ./level
 import ./route { Spot }
 import ./web { Web }
@@ -8,7 +8,7 @@ pub data Step { spot: Spot, web: Web, hits_rock: Bool, flags: List<Int> }
 
 pub type Outcome = crossed | overloaded(anchor: Size) | hit_rock | sank | missed_flags
 
-// `last` is the step at which the crossing ended.
+// `last` is the step at which the attempt ended.
 pub data Verdict { outcome: Outcome, last: Size }
 
 spec fn anchors_hold(limits: [Int], loads: [Int]) -> Bool {
@@ -85,7 +85,7 @@ spec fn needs_mending_most(limits: [Int], steps: [Step], step: Step, anchor: Siz
   }
 }
 
-// A crossing names the first anchor overloaded. So one that still holds at this step isn't named,
+// A verdict names the first anchor overloaded. So one that still holds at this step isn't named,
 // however bad its worst.
 fn anchor_to_mend(limits: [Int], steps: [Step], index: Size) -> Size? {
   loads = steps[index].web.loads

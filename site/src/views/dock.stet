@@ -2,7 +2,7 @@
 import icons { Icon }
 import ../game
 import ../progress
-import ../rules/crossing { Crossing }
+import ../rules/attempt { Attempt }
 import ../rules/levels
 import ../rules/report
 import ../rules/verdict
@@ -17,7 +17,7 @@ pub view Dock() {
     role="status"
   >
     if walk.phase == :ended and walk.forecast is some(forecast) {
-      <Ending crossing={forecast}/>
+      <Ending attempt={forecast}/>
     } else {
       <p>{advice()}</p>
     }
@@ -51,8 +51,8 @@ fn flag_count(flags: [Bool]) -> Text {
   "{flags.count(it => it)} of {flags.size.with_noun("flag", "flags")}"
 }
 
-view Ending(crossing: Crossing) {
-  live written = report.write(game.level, game.plan, crossing, snag: game.own?.why_no_star())
+view Ending(attempt: Attempt) {
+  live written = report.write(game.level, game.plan, attempt, snag: game.own?.why_no_star())
 
   <hgroup><h3>{@written.title}</h3><p>{@written.detail}</p></hgroup>
   if walk.outcome == :crossed and game.level_index is some(index) { <Onward index={index}/> }

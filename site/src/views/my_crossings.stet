@@ -21,8 +21,8 @@ pub view MyCrossings() {
       view label() { "My crossings"<Icon name={icons.chevron_down}/> }
       for entry in shelf.entries {
         <menus.RadioItem checked={entry.id == game.open_id} on.click={game.open(entry.id)}>
-          <span>{entry.crossing.name}</span>
-          if entry.crossing.role != :setter { <small>"from a link"</small> }
+          <span>{entry.saved.name}</span>
+          if entry.saved.role != :setter { <small>"from a link"</small> }
         </menus.RadioItem>
       }
       if shelf.unreadable_count > 0 {

@@ -19,14 +19,14 @@ task open_link {
 
   // If it stayed in the address, a reload would bring back a crossing that had been deleted.
   router.replace(Href.on_this_site(page_address()) else "/")
-  crossing = link.open(text) catch flaw {
+  custom = link.open(text) catch flaw {
     toasts.show("That link was refused. {flaw.reason()}", kind: :error, duration: 0s)
     return
   }
 
   id = link.fingerprint(text)
-  is_listed = shelf.find(id) is some(kept) and Shared.of(kept) == Shared.of(crossing)
-  if not is_listed { shelf.add(id, crossing) }
+  is_listed = shelf.find(id) is some(kept) and Shared.of(kept) == Shared.of(custom)
+  if not is_listed { shelf.add(id, custom) }
   game.open(id)
 }
 
@@ -36,9 +36,9 @@ var uncopied: Text? = none
 action copy_link() {
   skip if running
 
-  crossing = game.own else return
-  shared = Shared.of(crossing) else {
-    toasts.show(crossing.why_no_link().reason(), kind: :warning)
+  custom = game.own else return
+  shared = Shared.of(custom) else {
+    toasts.show(custom.why_no_link().reason(), kind: :warning)
     return
   }
 

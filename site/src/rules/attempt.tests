@@ -2,7 +2,7 @@ import ./fixtures { ending, gap, high, line, step_at }
 import ./level { Rock }
 import ./vector { xy }
 
-expect attempt(gap(), Rig(100)) is none
+expect Attempt.of(gap(), Rig(100)) is none
 
 // On a line of 100 ft she hangs from A alone for the first 20 ft, and from B for the last 20.
 test "the first anchor overloaded is named, though a later one is weaker" {
@@ -123,7 +123,7 @@ fn low_gap(feet: F64, limits: [Int] = [9000, 9000, 9000]) -> Level {
 }
 
 test "a ledge doesn't save her from the valley, as it does from rock" {
-  expect attempt(low_gap(2.5), line(100))?.verdict == Verdict { outcome: :sank, last: 3 }
+  expect Attempt.of(low_gap(2.5), line(100))?.verdict == Verdict { outcome: :sank, last: 3 }
 }
 
 // She hangs straight down from A for 32 ft, where the other 68 ft just reach B. So B first takes
@@ -137,5 +137,5 @@ test "at one step, an overload comes before rock, and rock before the valley" {
     (Level { ..strong, rocks: [shelf] }, :hit_rock),
     (strong, :sank),
   )
-  expect attempt(level, line(100))?.verdict == Verdict { outcome, last: 33 }
+  expect Attempt.of(level, line(100))?.verdict == Verdict { outcome, last: 33 }
 }

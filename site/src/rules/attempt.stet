@@ -1,4 +1,5 @@
-// Works out a whole crossing, a foot at a time. The page only plays it back.
+// An attempt is one walk along a rig. It's worked out whole, a foot at a time, and the page only
+// plays it back.
 import ./level { Level }
 import ./passing {
   goes_over, goes_past, goes_under, is_in_range, meets_cord, went_over, went_under,
@@ -17,20 +18,20 @@ const shoulder_feet = 4.5
 const ledge_feet = 8.0
 
 // `steps` covers the whole route, even if the verdict stops her sooner.
-pub data Crossing { steps: List<Step>, verdict: Verdict }
+pub data Attempt { steps: List<Step>, verdict: Verdict }
 
-pub fn Crossing.last_step(self) -> read Step { @steps[@verdict.last] }
+pub fn Attempt.last_step(self) -> read Step { @steps[@verdict.last] }
 
 pub fn shoulders(feet: Vector) -> Vector { feet - Vector { y: shoulder_feet } }
 
 // The picture draws this with a straight line from each step to the next.
-pub fn Crossing.shoulder_path(self) -> List<Vector> {
+pub fn Attempt.shoulder_path(self) -> List<Vector> {
   @steps.map(step => shoulders(step.web.walker))
 }
 
 // Whether the path of her shoulders runs over a flag's middle. If it passes straight over or under
 // more than once, the nearest pass decides, and the earlier of two that are equally near.
-pub fn Crossing.passes_above(self, flag: Vector) -> Bool {
+pub fn Attempt.passes_above(self, flag: Vector) -> Bool {
   claim if goes_past(@shoulder_path(), flag) {
     if result { went_over(@shoulder_path(), flag) } else { went_under(@shoulder_path(), flag) }
   }
@@ -71,13 +72,13 @@ fn depth_of_pass(from: Vector, to: Vector) -> F64? {
 }
 
 // Returns none if no rope leads across.
-pub fn attempt(level: Level, rig: Rig) -> Crossing? {
+pub fn Attempt.of(level: Level, rig: Rig) -> Attempt? {
   claim (result is none) == (route.shortest(rig) is none)
 
   // Every spot on her route is judged, in order, against the level's own limits and all its flags.
-  claim if result is some(walk) and route.shortest(rig) is some(way) {
-    walk.steps.map(step => step.spot) == route.spots(way)
-      and walk.verdict == verdict.judge(level.limits(), level.flags.size, walk.steps)
+  claim if result is some(attempt) and route.shortest(rig) is some(way) {
+    attempt.steps.map(step => step.spot) == route.spots(way)
+      and attempt.verdict == verdict.judge(level.limits(), level.flags.size, attempt.steps)
   }
 
   legs = try route.shortest(rig)
@@ -87,7 +88,7 @@ pub fn attempt(level: Level, rig: Rig) -> Crossing? {
     steps.push(measure(level, spot, settled))
   }
 
-  Crossing { verdict: verdict.judge(level.limits(), level.flags.size, steps), steps }
+  Attempt { verdict: verdict.judge(level.limits(), level.flags.size, steps), steps }
 }
 
 fn measure(level: Level, spot: Spot, web: Web) -> Step {
