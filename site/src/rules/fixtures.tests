@@ -35,7 +35,7 @@ pub fn ending(level: Level, plan: Rig) -> Text {
 // A step over the gap with her feet at exactly this place, where she loads and touches nothing.
 pub fn step_at(feet: Vector) -> Step {
   Step {
-    spot: Spot { leg: Leg { rope: 0, way: line(100).ropes[0] }, along: 1, walked: 1 },
+    spot: Spot { leg: Leg { rope: 0, way: line(100).ropes[0] }, along: 1 },
     web: Web { points: Map(), spans: [], loads: [0, 0, 0], walker: feet },
     hits_rock: false,
     flags: [],

@@ -49,8 +49,8 @@ pub fn shortest(rig: Rig) -> List<Leg>? {
   none
 }
 
-// A place on the route, `along` feet into one leg and `walked` feet from the start.
-pub data Spot { leg: Leg, along: Int, walked: Int }
+// A place on the route, `along` feet into one leg.
+pub data Spot { leg: Leg, along: Int }
 
 // Every whole foot of the route, with both of its ends.
 pub fn spots(legs: [Leg]) -> List<Spot> {
@@ -59,7 +59,7 @@ pub fn spots(legs: [Leg]) -> List<Spot> {
   var found = List<Spot>()
   for leg in legs {
     for along in (if found.is_empty() { 0 } else { 1 })..=leg.way.feet {
-      found.push(Spot { leg, along, walked: found.size })
+      found.push(Spot { leg, along })
     }
   }
 

@@ -34,7 +34,7 @@ test "a knot is one spot on her route, though two ropes meet there" {
   plan.tie(:at(high), :along(0, 30), 20)
   places = spots(shortest(plan) else [])
   expect places.size == 81 and places[30].point() == Point.knot(1)
-  expect (places[31].leg.rope, places[31].along, places[31].walked) == (1, 1, 31)
+  expect (places[31].leg.rope, places[31].along) == (1, 1)
 }
 
 // Tries every way across.

@@ -32,27 +32,28 @@ spec fn is_most_over(limits: [Int], loads: [Int], anchor: Size) -> Bool {
     and (every earlier in 0..anchor { loads[earlier] - limits[earlier] < excess })
 }
 
+// The anchor that's furthest over its limit under these loads, if any is over.
 pub fn overloaded_anchor(limits: [Int], loads: [Int]) -> Size? {
   require loads.size == limits.size
   claim (result is none) == anchors_hold(limits, loads)
-  claim if result is some(worst) { is_most_over(limits, loads, worst) }
+  claim if result is some(furthest) { is_most_over(limits, loads, furthest) }
 
-  var worst: Size? = none, excess = 0
+  var furthest: Size? = none, excess = 0
   for anchor, limit in limits {
-    // No anchor so far is further over its limit than `worst` is.
+    // No anchor so far is further over its limit than `furthest` is.
     invariant every seen in 0..anchor { loads[seen] - limits[seen] <= excess }
-    invariant match worst {
+    invariant match furthest {
       some(found) => found < anchor and 0 < excess and excess == loads[found] - limits[found]
       none => excess == 0
     }
 
     if loads[anchor] - limit > excess {
-      worst = anchor
+      furthest = anchor
       excess = loads[anchor] - limit
     }
   }
 
-  worst
+  furthest
 }
 
 // The greatest load that an anchor takes on her whole route, and the first step at which it does.
@@ -73,9 +74,9 @@ pub fn worst_on(steps: [Step], anchor: Size) -> Worst {
   worst
 }
 
-// No other anchor that's over its limit at this step has a worst that's more pounds over, and no
-// earlier one has a worst that's as many.
-spec fn needs_mending_most(limits: [Int], steps: [Step], step: Step, anchor: Size) -> Bool {
+// This decides between anchors that go over at the same step. No other that's over there has a
+// worst that's more pounds over its limit, and no earlier one has a worst that's as many.
+spec fn wins_tie_break(limits: [Int], steps: [Step], step: Step, anchor: Size) -> Bool {
   excess = worst_on(steps, anchor).load - limits[anchor]
   every other in 0..limits.size {
     if step.web.loads[other] > limits[other] {
@@ -85,15 +86,20 @@ spec fn needs_mending_most(limits: [Int], steps: [Step], step: Step, anchor: Siz
   }
 }
 
-// A verdict names the first anchor overloaded. So one that still holds at this step isn't named,
-// however bad its worst.
-fn anchor_to_mend(limits: [Int], steps: [Step], index: Size) -> Size? {
-  loads = steps[index].web.loads
-  ranked = List.filled_by(limits.size, anchor => {
-    if loads[anchor] > limits[anchor] { worst_on(steps, anchor).load } else { loads[anchor] }
-  })
+// A verdict names the first anchor overloaded, so only those that are over at this step count. If
+// there are several, it's the one whose worst is most pounds over, or the earlier of two.
+fn anchor_to_name(limits: [Int], steps: [Step], index: Size) -> Size? {
+  claim (result is none) == anchors_hold(limits, steps[index].web.loads)
+  claim if result is some(named) {
+    named < limits.size
+      and steps[index].web.loads[named] > limits[named]
+      and wins_tie_break(limits, steps, steps[index], named)
+  }
 
-  overloaded_anchor(limits, ranked)
+  loads = steps[index].web.loads
+  anchors: List<Size> = List.filled_by(limits.size, anchor => anchor)
+  overloaded = anchors.filter(anchor => loads[anchor] > limits[anchor])
+  overloaded.max_by(anchor => worst_on(steps, anchor).load - limits[anchor])
 }
 
 pub fn is_touched(steps: [Step], flag: Int) -> Bool {
@@ -117,7 +123,7 @@ pub fn judge(limits: [Int], flag_count: Size, steps: [Step]) -> Verdict {
   }
 
   claim if result.outcome is :overloaded(anchor) {
-    needs_mending_most(limits, steps, steps[result.last], anchor)
+    wins_tie_break(limits, steps, steps[result.last], anchor)
   }
 
   // She gets across exactly when every step is safe and every flag is touched.
@@ -134,7 +140,7 @@ pub fn judge(limits: [Int], flag_count: Size, steps: [Step]) -> Verdict {
   }
 
   for index, step in steps {
-    if anchor_to_mend(limits, steps, index) is some(anchor) {
+    if anchor_to_name(limits, steps, index) is some(anchor) {
       return Verdict { outcome: :overloaded(anchor), last: index }
     }
 
