@@ -25,8 +25,13 @@ const aliases: List<Command<Action>> = [
 var listener = shortcuts.Listener()
 
 pub fn press(event: KeyEvent) {
-  match @listener.press(event, commands + aliases) else return {
-    :walk => if not event.repeat { walk.toggle() }
+  action = @listener.press(event, commands + aliases) else return
+  if action != :walk or not event.repeat { run(action) }
+}
+
+pub fn run(action: Action) {
+  match action {
+    :walk => walk.toggle()
     :lengthen => game.nudge(1)
     :shorten => game.nudge(-1)
     :remove => if game.selection is some(:rope(index)) { game.remove(index) }
@@ -39,13 +44,14 @@ pub fn press(event: KeyEvent) {
   }
 }
 
-// In the editor's fields, Undo and Redo are the game's, unless something is half typed. The browser
-// never gets those keys, since its own history runs back through edits that have been made.
-pub fn press_in_field(event: KeyEvent, is_half_typed: Bool, drop_typing: fn()) {
-  if not event.in_text_field { return }
-  steps = commands.filter(command => command.id is :undo | :redo)
-  match @listener.press(KeyEvent { ..event, in_text_field: false }, steps) else return {
-    :undo => if is_half_typed { drop_typing() } else { game.undo_change() }
-    else => if not is_half_typed { game.redo_change() }
-  }
+// Takes the keys for Undo and Redo from a text field, where `press` doesn't act on them. The
+// browser mustn't have them, since a field's own history runs back through edits that have been
+// made.
+pub fn undo_or_redo(event: KeyEvent) -> Action? {
+  if not event.in_text_field { return none }
+
+  // The listener leaves a text field the keys that edit text, and these are among them. So it's
+  // asked what they would mean anywhere else.
+  elsewhere = KeyEvent { ..event, in_text_field: false }
+  @listener.press(elsewhere, commands.filter(command => command.id is :undo | :redo))
 }

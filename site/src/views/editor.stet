@@ -1,21 +1,24 @@
 // The fields that set a crossing of the player's own.
-import browser
 import fields
 import icons
 import extra/data_table { column }
 import ../game
-import ../keys
-import ../rules/edits { Part }
 import ../rules/layout { Crag, Layout, Place, at }
 import ../rules/report { anchor_name }
 import ./icon_button { IconButton }
+import ./typing
 
 pub view Editor(name: Str, layout: Layout) {
   <div class="editor" tabindex="-1">
     <div class="settings">
       <label>
         "Name"
-        <input value={name} on.change={game.rename(value)} on.keydown={press_key(event, name)}/>
+        <input
+          value={name}
+          data-entered={name}
+          on.change={game.rename(value)}
+          on.keydown={typing.press_key(event)}
+        />
       </label>
       <label>
         "Supply, ft"
@@ -33,37 +36,26 @@ pub view Editor(name: Str, layout: Layout) {
   </div>
 }
 
-// A field is half typed if it doesn't hold what was last entered. 0400 is as good as 400.
-fn press_key(event: KeyEvent, entered: Str) {
-  field = browser.event_of(event.handle)?.target?.as<HTMLInputElement>() else return
-  is_entered = field.value == entered or field.value_as_number == entered.to_float()
-  keys.press_in_field(event, not is_entered, () => retype(field, entered))
-}
-
-// If its value were just set, the browser would take the old typing to be still under way.
-fn retype(field: HTMLInputElement, text: Str) {
-  field.select()
-  _ = document.exec_command(:insert_text, text)
-}
-
 // An anchor, a rock or a flag. `index` is its place in the layout's list of those.
-data Row { index: Size, name: Text, part: Part = :seat(:start), x: Int, y: Int }
-Row is fields.Fields { skip part }
+data Row { index: Size, name: Text, x: Int, y: Int }
+Row is fields.Fields
 
-fn row_at(place: Place, index: Size, name: Str, part: Part) -> Row {
-  Row { index, name, part, x: place.x, y: place.y }
+fn row_at(place: Place, index: Size, name: Str) -> Row {
+  Row { index, name, x: place.x, y: place.y }
 }
+
+fn Row.place(self) -> Place { at(@x, @y) }
 
 view Anchors(layout: Layout) {
   live rows = List.filled_by(layout.anchors.size, index => {
-    seat = layout.anchors[index].seat
-    row_at(layout.place_of(seat), index, anchor_name(index), :seat(seat))
+    row_at(layout.place_of(layout.anchors[index].seat), index, anchor_name(index))
   })
 
   <PlaceTable
     kind="Anchor"
     last_column={column("limit", "Holds, lb", sortable: false, has_data: false)}
     rows={@rows}
+    on.move={game.apply(:move(:seat(layout.anchors[value.index].seat), value.place()))}
   >
     view last_cell(row) {
       anchor = layout.anchors.get(row.index) else return
@@ -80,10 +72,15 @@ view Rocks(layout: Layout) {
   live rows = List.filled_by(layout.rocks.size, index => {
     rock = layout.rocks[index]
     shape = if rock.shape == :spire { "Spire" } else { "Horn" }
-    row_at(rock.tip, index, "{shape} {index + 1}", :seat(:rock(index)))
+    row_at(rock.tip, index, "{shape} {index + 1}")
   })
 
-  <PlaceTable kind="Rock" last_column={data_table.actions_column("Anchor and remove")} rows={@rows}>
+  <PlaceTable
+    kind="Rock"
+    last_column={data_table.actions_column("Anchor and remove")}
+    rows={@rows}
+    on.move={game.apply(:move(:seat(:rock(value.index)), value.place()))}
+  >
     view last_cell(row) {
       anchor = layout.anchor_on(row.index)
       <button
@@ -111,10 +108,15 @@ view Flags(layout: Layout) {
   live order = layout.flag_order()
   live rows = List.filled_by(@order.size, rank => {
     index = @order[rank]
-    row_at(layout.flags[index], index, "Flag {rank + 1}", :flag(index))
+    row_at(layout.flags[index], index, "Flag {rank + 1}")
   })
 
-  <PlaceTable kind="Flag" last_column={data_table.actions_column("Remove")} rows={@rows}>
+  <PlaceTable
+    kind="Flag"
+    last_column={data_table.actions_column("Remove")}
+    rows={@rows}
+    on.move={game.apply(:move(:flag(value.index), value.place()))}
+  >
     view last_cell(row) {
       <IconButton
         icon={icons.x}
@@ -125,7 +127,14 @@ view Flags(layout: Layout) {
   </PlaceTable>
 }
 
-view PlaceTable(kind: Str, rows: List<Row>, last_column: data_table.Column, last_cell: view(Row)) {
+// on.move is sent a row with its new place.
+view PlaceTable(
+  kind: Str,
+  rows: List<Row>,
+  last_column: data_table.Column,
+  last_cell: view(Row),
+  on.move: Row,
+) {
   live columns = [
     column("name", kind, sortable: false),
     column("x", "Across", sortable: false),
@@ -141,12 +150,12 @@ view PlaceTable(kind: Str, rows: List<Row>, last_column: data_table.Column, last
         "x" => <NumberField
           label="{row.name} across"
           number={row.x}
-          on.change={game.apply(:move(row.part, at(value, row.y)))}
+          on.change={on.move(Row { ..row, x: value })}
         />
         "y" => <NumberField
           label="{row.name} down"
           number={row.y}
-          on.change={game.apply(:move(row.part, at(row.x, value)))}
+          on.change={on.move(Row { ..row, y: value })}
         />
         else => last_cell(row)
       }
@@ -159,8 +168,9 @@ view NumberField(label: Str? = none, number: Int, on.change: Int) {
     type="number"
     aria-label={label}
     value={number}
+    data-entered="{number}"
     on.change={on.change(value)}
-    on.keydown={press_key(event, "{number}")}
+    on.keydown={typing.press_key(event)}
   />
 }
 
@@ -171,12 +181,6 @@ view AddForm() {
   var entered = at(50, 35)
   var across: Int? = @entered.x
   var down: Int? = @entered.y
-  live is_half_typed = @across != @entered.x or @down != @entered.y
-
-  fn drop_typing() {
-    @across = @entered.x
-    @down = @entered.y
-  }
 
   fn add() {
     place = at(@across else return, @down else return)
@@ -188,18 +192,19 @@ view AddForm() {
     })
   }
 
-  <form
-    on.submit={add()}
-    on.keydown={keys.press_in_field(event, @is_half_typed, () => drop_typing())}
-  >
+  <form on.submit={add()} on.keydown={typing.press_key(event)}>
     <label>
       "New"
       <select value={edit @addition}>
         for choice in Addition.all { <option value={choice.name}>{choice.name}</option> }
       </select>
     </label>
-    <label>"Across" <input type="number" required value={edit @across}/></label>
-    <label>"Down" <input type="number" required value={edit @down}/></label>
+    <label>
+      "Across" <input type="number" required value={edit @across} data-entered="{@entered.x}"/>
+    </label>
+    <label>
+      "Down" <input type="number" required value={edit @down} data-entered="{@entered.y}"/>
+    </label>
     <button>"Add"</button>
   </form>
 }

@@ -331,3 +331,23 @@ test "typing that's dropped leaves no mark on its field, and doesn't spoil the n
   set(tab, "A holds", "400")
   expect state(tab) == entered and tab.count(css(".toast, [role=alert]:not(:empty)")) == 0
 }
+
+test "Undo's key drops a new part's place from both its fields, and leaves the focus where it was" {
+  set_time_limit(120s)
+  tab = open_with_horn()
+  before = state(tab)
+  for (across, down, focused) in [
+    ("70", "20", "Across"), ("", "20", "Down"), ("45.0", "10", "Down"), ("70", "-", "Down"),
+    ("70", "1.5", "Down"),
+  ] {
+    tab.type("Across", across)
+    tab.type("Down", down)
+    tab.press_in(focused, "ctrl+z")
+    expect (tab.value("Across"), tab.value("Down")) == ("45", "10")
+    expect state(tab) == before and tab.is_focused(focused)
+    expect tab.count(css("input:invalid, .toast, [role=alert]:not(:empty)")) == 0
+  }
+
+  tab.click("Add")
+  expect place(tab, "Flag 1") == "(45, 10)"
+}
