@@ -48,3 +48,18 @@ test "the page survives random use" {
   set_time_limit(120s)
   player.open_sample(each(2, 7)).run_random_steps(60)
 }
+
+test "README.md's way to win First Light works as shown" {
+  set_time_limit(120s)
+  tab = open_tab("/")
+  player.drag(tab, player.anchor_a, player.anchor_b)
+  expect player.lengths(tab) == "A–B 76 ft" and player.red_worsts(tab) == ["487 lb", "485 lb"]
+  player.cross(tab)
+  expect player.dock(tab)[0] == "Anchor A was overloaded"
+  tab.click(css("button", text: "+5"))
+  expect player.lengths(tab) == "A–B 81 ft" and player.worsts(tab) == ["212 lb", "210 lb"]
+  expect player.dock(tab)[0].starts_with("Her reach covers every flag.")
+  player.cross(tab)
+  expect player.dock(tab)
+    == ["She's across!", "Every anchor held, on 81 ft of rope. That earns the star."]
+}

@@ -274,3 +274,17 @@ test "a link with several things wrong gives one reason: its name, a limit, its 
     tab.reload()
   }
 }
+
+test "README.md's way to set and share a crossing works as shown" {
+  set_time_limit(120s)
+  tab = setter.open_new()
+  tab.click("Edit")
+  set(tab, "Flag 1 down", "47")
+  tab.click("Rig")
+  player.drag(tab, player.anchor_a, player.anchor_b)
+  for _ in 0..2 { tab.click(css("button", text: "+5")) }
+  cross(tab)
+  expect title(tab) == "My crossing 1" and awards(tab) == starred_at(86)
+  friend = open_as_friend(copied_link(tab) else panic("it has a star"))
+  expect ropes(friend) == [] and awards(friend) == ["86 ft or less", "Hint"]
+}
